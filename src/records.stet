@@ -1,0 +1,66 @@
+// Records, what each one is derived from, and how one is scrubbed.
+
+// A random number that stands for a candidate until they ask to be forgotten. It isn't worked out
+// from their name, so nothing links it to them once their records are scrubbed.
+pub type CandidateId = distinct u64
+
+// A device's position among the registered devices.
+pub type DeviceId = Size
+
+pub data RecordId { author: DeviceId, serial: Size }
+
+// Names one passage of a record.
+pub data Source { record: RecordId, position: Size }
+
+// The unit that's erased or kept. A shortlist has one for each entry, and other records have one.
+pub data Passage {
+  sources: List<Source>,
+  // Everyone whose correspondence this is derived from, at any distance. It's carried along so that
+  // a device can judge a late passage even if it has never seen the sources.
+  candidates: List<CandidateId>,
+  text: Text?,  // None once it's erased.
+}
+
+pub type Kind = letter | reply | note | shortlist
+
+pub data Record { id: RecordId, kind: Kind, passages: List<Passage> }
+
+// Whether there's still something to read here that's derived from the candidate.
+pub spec fn Record.reveals(self, candidate: CandidateId) -> Bool {
+  any passage in @passages {
+    passage.text is not none and passage.candidates.has(candidate)
+  }
+}
+
+// Whether this is `original` with the text that's derived from `forgotten` gone, and all else kept.
+pub spec fn Record.is_scrubbed_from(self, original: Record, forgotten: Set<CandidateId>) -> Bool {
+  @id == original.id
+    and @kind == original.kind
+    and @passages.size == original.passages.size
+    and every position, before in original.passages {
+      after = @passages[position]
+      is_derived = any candidate in before.candidates { forgotten.has(candidate) }
+      after.sources == before.sources
+        and after.candidates == before.candidates
+        and if is_derived { after.text is none } else { after.text == before.text }
+    }
+}
+
+// An erased passage keeps its place and its opaque ids, so that the entries after it don't move up,
+// and so that whatever cites it later is known to be derived from the same candidates.
+pub fn Record.scrub(edit self, forgotten: Set<CandidateId>) {
+  claim @is_scrubbed_from(old self, forgotten)
+
+  for edit passage in @passages {
+    if passage.candidates.any(candidate => forgotten.has(candidate)) { passage.text = none }
+  }
+}
+
+pub fn Record.scrubbed(self, forgotten: Set<CandidateId>) -> Record {
+  claim result.is_scrubbed_from(self, forgotten)
+  claim every candidate in forgotten { not result.reveals(candidate) }
+
+  var record = self
+  record.scrub(forgotten)
+  record
+}

@@ -1,0 +1,41 @@
+// A collection of records. A device has one for its store, and one for each peer's queued messages.
+import ./records { CandidateId, Record, RecordId }
+
+pub type Shelf { pub readonly records: Map<RecordId, Record> = Map() }
+
+pub spec fn Shelf.reveals(self, candidate: CandidateId) -> Bool {
+  any _, record in @records { record.reveals(candidate) }
+}
+
+// This is the only way onto a shelf, so a record is always scrubbed before it's stored. A second
+// copy is ignored, so that a replayed one can't bring back erased text.
+pub fn Shelf.add(edit self, record: Record, forgotten: Set<CandidateId>) {
+  claim @records.has(record.id)
+  claim if not (old @records).has(record.id) {
+    @records[record.id].is_scrubbed_from(record, forgotten)
+  }
+
+  claim every id, before in old @records { @records.get(id) == before }
+  claim every candidate in forgotten {
+    if @reveals(candidate) { (old self).reveals(candidate) }
+  }
+
+  if not @records.has(record.id) { @records[record.id] = record.scrubbed(forgotten) }
+}
+
+pub fn Shelf.remove(edit self, id: RecordId) {
+  claim every candidate: CandidateId {
+    if @reveals(candidate) { (old self).reveals(candidate) }
+  }
+
+  @records.swap_remove(id)
+}
+
+pub fn Shelf.scrub(edit self, forgotten: Set<CandidateId>) {
+  claim every candidate in forgotten { not @reveals(candidate) }
+  claim every id, before in old @records {
+    @records.get(id) is some(after) and after.is_scrubbed_from(before, forgotten)
+  }
+
+  for _, edit record in @records { record.scrub(forgotten) }
+}
