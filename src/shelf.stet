@@ -1,7 +1,9 @@
 // A collection of records. A device has one for its store, and one for each peer's queued messages.
 import ./records { CandidateId, Record, RecordId }
 
-pub type Shelf { pub readonly records: Map<RecordId, Record> = Map() }
+pub type Shelf { pub readonly records: Map<RecordId, Record> }
+
+pub fn Shelf.new() -> Shelf { Shelf { records: Map() } }
 
 pub spec fn Shelf.reveals(self, candidate: CandidateId) -> Bool {
   any _, record in @records { record.reveals(candidate) }

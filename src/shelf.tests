@@ -11,14 +11,14 @@ fn letter(serial: Size, candidate: CandidateId) -> Record {
 fn Shelf.texts(self) -> List<Text?> { @records.map((_, record) => record.passages[0].text) }
 
 test "a late record is scrubbed before it's stored" {
-  var shelf = Shelf {}
+  var shelf = Shelf()
   shelf.add(letter(0, ada), Set.of([ada]))
   shelf.add(letter(1, bob), Set.of([ada]))
   expect shelf.texts() == [none, "Dear firm"]
 }
 
 test "a second copy doesn't bring back erased text" {
-  var shelf = Shelf {}
+  var shelf = Shelf()
   shelf.add(letter(0, ada), Set())
   shelf.add(letter(1, bob), Set())
   shelf.scrub(Set.of([ada]))
