@@ -1,17 +1,60 @@
 // The rules that each device follows. Every method is one atomic write to the device's disk, and a
 // message that it returns is sent only after that write.
 import ./drafts { Draft }
-import ./records { DeviceId, Record, RecordId }
+import ./records { CandidateId, DeviceId, Record, RecordId }
 import ./shelf { Shelf }
 
 pub type Message = record(Record) | record_stored(RecordId)
 
+pub data Confirmation { candidate: CandidateId, device: DeviceId }
+
 pub type Node {
+  // These are on the disk.
   pub readonly id: DeviceId,
   pub readonly store: Shelf,
   // For each registered device, the records that it hasn't acknowledged. The node's own is empty.
   pub readonly queues: List<Shelf>,
   next_serial: Size = 0,
+  // These are kept for good, since an old packet can turn up at any time.
+  pub readonly forgotten: Set<CandidateId> = Set(),
+  pub readonly confirmations: Set<Confirmation> = Set(),
+
+  // These are in memory, and a crash loses them.
+  awaiting_store_sweep: Set<CandidateId> = Set(),
+  awaiting_queue_sweep: Set<CandidateId> = Set(),
+}
+  claim @id < @queues.size
+  claim every candidate in @awaiting_store_sweep { @forgotten.has(candidate) }
+  claim every candidate in @awaiting_queue_sweep {
+    @forgotten.has(candidate) and not @store.reveals(candidate)
+  }
+
+  // A device that has confirmed an erasure holds nothing that's derived from the candidate.
+  claim every confirmation in @confirmations {
+    if confirmation.device == @id {
+      @forgotten.has(confirmation.candidate) and not @reveals(confirmation.candidate)
+    }
+  }
+
+  // Nothing takes back a marker or a confirmation.
+  claim every method {
+    @id == old @id
+      and @queues.size == old @queues.size
+      and every candidate in old @forgotten { @forgotten.has(candidate) }
+      and every confirmation in old @confirmations { @confirmations.has(confirmation) }
+  }
+
+  // Once a device has the marker, it stores nothing more that's derived from the candidate.
+  claim every method {
+    every candidate in old @forgotten {
+      every id, record in @store.records {
+        if record.reveals(candidate) { (old @store).records.has(id) }
+      }
+    }
+  }
+
+pub spec fn Node.reveals(self, candidate: CandidateId) -> Bool {
+  @store.reveals(candidate) or any queue in @queues { queue.reveals(candidate) }
 }
 
 pub fn Node.new(id: DeviceId, device_count: Size) -> Node {
@@ -24,24 +67,69 @@ pub fn Node.new(id: DeviceId, device_count: Size) -> Node {
 pub fn Node.write(edit self, draft: Draft) -> RecordId {
   record = drafts.compose(@store, RecordId { author: @id, serial: @next_serial }, draft)
   @next_serial += 1
-  @store.add(record, Set())
+  @store.add(record, @forgotten)
   for peer in 0..@queues.size {
-    if peer != @id { @queues[peer].add(record, Set()) }
+    if peer != @id { @queues[peer].add(record, @forgotten) }
   }
 
   record.id
 }
 
+// Saves the marker, which takes effect at once for what's stored or sent from now on. What's
+// already on the disk is left to `sweep`.
+pub fn Node.forget(edit self, candidate: CandidateId) {
+  claim @forgotten.has(candidate)
+
+  if @forgotten.add(candidate) { @awaiting_store_sweep.add(candidate) }
+}
+
+pub fn Node.is_sweeping(self) -> Bool {
+  not (@awaiting_store_sweep.is_empty() and @awaiting_queue_sweep.is_empty())
+}
+
+// Takes the next step of the unfinished erasures, which is to scrub the store, or else to scrub the
+// queues and confirm. A crash can come between the two.
+pub fn Node.sweep(edit self) {
+  if not @awaiting_queue_sweep.is_empty() {
+    for edit queue in @queues { queue.scrub(@forgotten) }
+    for candidate in @awaiting_queue_sweep {
+      @confirmations.add(Confirmation { candidate, device: @id })
+    }
+
+    @awaiting_queue_sweep.clear()
+  } else if not @awaiting_store_sweep.is_empty() {
+    @store.scrub(@forgotten)
+    swap(edit @awaiting_store_sweep, edit @awaiting_queue_sweep)
+  }
+}
+
+// Starts again from what's on the disk. An erasure that isn't confirmed is swept from the top.
+pub fn Node.restart(edit self) {
+  @awaiting_queue_sweep.clear()
+  @awaiting_store_sweep = @forgotten.filter(candidate => not @knows_confirmed(candidate, @id))
+}
+
+pub fn Node.knows_confirmed(self, candidate: CandidateId, device: DeviceId) -> Bool {
+  @confirmations.has(Confirmation { candidate, device })
+}
+
 // Returns all that the peer hasn't acknowledged. Sending it again does no harm.
 pub fn Node.messages_for(self, peer: DeviceId) -> List<Message> {
-  @queues[peer].records.map((_, record) => Message.record(record))
+  claim every message in result {
+    if message is :record(record) {
+      every candidate in @forgotten { not record.reveals(candidate) }
+    }
+  }
+
+  // The sweep may not have reached the queue yet.
+  @queues[peer].records.map((_, record) => Message.record(record.scrubbed(@forgotten)))
 }
 
 // Handles a message, however late or often it comes, and returns the acknowledgment if one is due.
 pub fn Node.receive(edit self, sender: DeviceId, message: Message) -> Message? {
   match message {
     :record(record) => {
-      @store.add(record, Set())
+      @store.add(record, @forgotten)
       :record_stored(record.id)
     }
     :record_stored(id) => {
