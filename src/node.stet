@@ -4,9 +4,23 @@ import ./drafts { Draft }
 import ./records { CandidateId, DeviceId, Record, RecordId }
 import ./shelf { Shelf }
 
-pub type Message = record(Record) | record_stored(RecordId)
+// All that an erasure puts on the network. It has no room for anything but opaque ids.
+pub data Marker { candidate: CandidateId, confirmed_by: List<DeviceId> }
+
+pub type Message = record(Record) | record_stored(RecordId) | marker(Marker) | marker_stored(Marker)
 
 pub data Confirmation { candidate: CandidateId, device: DeviceId }
+
+pub spec fn Message.reports(self, confirmation: Confirmation) -> Bool {
+  match self {
+    :marker(marker) | :marker_stored(marker) => {
+      marker.candidate == confirmation.candidate and marker.confirmed_by.has(confirmation.device)
+    }
+    :record(_) | :record_stored(_) => false
+  }
+}
+
+pub type Status = complete | waiting_for(List<DeviceId>)
 
 pub type Node {
   // These are on the disk.
@@ -22,6 +36,8 @@ pub type Node {
   // These are in memory, and a crash loses them.
   awaiting_store_sweep: Set<CandidateId> = Set(),
   awaiting_queue_sweep: Set<CandidateId> = Set(),
+  // For each registered device, the erasures about which it may know less than this one does.
+  untold: List<Set<CandidateId>>,
 }
   claim @id < @queues.size
   claim every candidate in @awaiting_store_sweep { @forgotten.has(candidate) }
@@ -60,7 +76,12 @@ pub spec fn Node.reveals(self, candidate: CandidateId) -> Bool {
 pub fn Node.new(id: DeviceId, device_count: Size) -> Node {
   require id < device_count
 
-  Node { id, store: Shelf(), queues: List.filled(device_count, Shelf()) }
+  Node {
+    id,
+    store: Shelf(),
+    queues: List.filled(device_count, Shelf()),
+    untold: List.filled(device_count, Set<CandidateId>()),
+  }
 }
 
 // Stores a new record, and queues it for every other device.
@@ -80,7 +101,14 @@ pub fn Node.write(edit self, draft: Draft) -> RecordId {
 pub fn Node.forget(edit self, candidate: CandidateId) {
   claim @forgotten.has(candidate)
 
-  if @forgotten.add(candidate) { @awaiting_store_sweep.add(candidate) }
+  if @forgotten.add(candidate) {
+    @awaiting_store_sweep.add(candidate)
+    tell_everyone(edit @untold, candidate)
+  }
+}
+
+fn tell_everyone(edit untold: List<Set<CandidateId>>, candidate: CandidateId) {
+  for edit candidates in untold { candidates.add(candidate) }
 }
 
 pub fn Node.is_sweeping(self) -> Bool {
@@ -94,6 +122,7 @@ pub fn Node.sweep(edit self) {
     for edit queue in @queues { queue.scrub(@forgotten) }
     for candidate in @awaiting_queue_sweep {
       @confirmations.add(Confirmation { candidate, device: @id })
+      tell_everyone(edit @untold, candidate)
     }
 
     @awaiting_queue_sweep.clear()
@@ -103,17 +132,40 @@ pub fn Node.sweep(edit self) {
   }
 }
 
-// Starts again from what's on the disk. An erasure that isn't confirmed is swept from the top.
+// Starts again from what's on the disk. An erasure that isn't confirmed is swept from the top, and
+// every marker is offered to every peer again.
 pub fn Node.restart(edit self) {
   @awaiting_queue_sweep.clear()
   @awaiting_store_sweep = @forgotten.filter(candidate => not @knows_confirmed(candidate, @id))
+  for edit candidates in @untold { candidates = copy @forgotten }
 }
 
 pub fn Node.knows_confirmed(self, candidate: CandidateId, device: DeviceId) -> Bool {
   @confirmations.has(Confirmation { candidate, device })
 }
 
-// Returns all that the peer hasn't acknowledged. Sending it again does no harm.
+pub fn Node.status(self, candidate: CandidateId) -> Status {
+  claim (result is :complete)
+    == every device in 0..@queues.size { @confirmations.has(Confirmation { candidate, device }) }
+
+  claim if result is :waiting_for(devices) {
+    every device in 0..@queues.size {
+      devices.has(device) == not @confirmations.has(Confirmation { candidate, device })
+    }
+  }
+
+  outstanding = @devices().filter(device => not @knows_confirmed(candidate, device))
+  if outstanding.is_empty() { :complete } else { :waiting_for(outstanding) }
+}
+
+fn Node.devices(self) -> List<DeviceId> { List.filled_by(@queues.size, device => device) }
+
+fn Node.marker_for(self, candidate: CandidateId) -> Marker {
+  confirmed_by = @devices().filter(device => @knows_confirmed(candidate, device))
+  Marker { candidate, confirmed_by }
+}
+
+// Returns all that the peer hasn't acknowledged, markers first. Sending it again does no harm.
 pub fn Node.messages_for(self, peer: DeviceId) -> List<Message> {
   claim every message in result {
     if message is :record(record) {
@@ -121,12 +173,29 @@ pub fn Node.messages_for(self, peer: DeviceId) -> List<Message> {
     }
   }
 
+  claim every message in result { @stands_behind(message) }
+
+  markers = @untold[peer].map(candidate => Message.marker(@marker_for(candidate)))
+
   // The sweep may not have reached the queue yet.
-  @queues[peer].records.map((_, record) => Message.record(record.scrubbed(@forgotten)))
+  markers + @queues[peer].records.map((_, record) => Message.record(record.scrubbed(@forgotten)))
+}
+
+// Whether every confirmation that the message reports is on this device's disk.
+pub spec fn Node.stands_behind(self, message: Message) -> Bool {
+  every confirmation: Confirmation {
+    if message.reports(confirmation) { @confirmations.has(confirmation) }
+  }
 }
 
 // Handles a message, however late or often it comes, and returns the acknowledgment if one is due.
 pub fn Node.receive(edit self, sender: DeviceId, message: Message) -> Message? {
+  claim every confirmation in @confirmations {
+    (old @confirmations).has(confirmation) or message.reports(confirmation)
+  }
+
+  claim if result is some(answer) { @stands_behind(answer) and answer is not :record(_) }
+
   match message {
     :record(record) => {
       @store.add(record, @forgotten)
@@ -136,5 +205,28 @@ pub fn Node.receive(edit self, sender: DeviceId, message: Message) -> Message? {
       @queues[sender].remove(id)
       none
     }
+    :marker(marker) => {
+      @learn(sender, marker)
+      :marker_stored(@marker_for(marker.candidate))
+    }
+    :marker_stored(marker) => {
+      @learn(sender, marker)
+      none
+    }
   }
+}
+
+// Markers and confirmations are passed on, so they get through even if their first sender is gone.
+fn Node.learn(edit self, sender: DeviceId, marker: Marker) {
+  candidate = marker.candidate
+  @forget(candidate)
+  for device in marker.confirmed_by {
+    // Only its own sweep can tell a device that it's clean.
+    if device != @id and @confirmations.add(Confirmation { candidate, device }) {
+      tell_everyone(edit @untold, candidate)
+    }
+  }
+
+  // Devices never forget a confirmation, so even an old packet shows what its sender knows.
+  if @marker_for(candidate) == marker { @untold[sender].swap_remove(candidate) }
 }

@@ -76,3 +76,63 @@ test "before the sweep, what's sent, written or received is already scrubbed" {
   expect nodes[0].text_of(note) is none
   expect nodes[0].text_of(late) is none
 }
+
+// Lets two nodes sweep and talk until neither has anything more for the other.
+fn sync(edit nodes: List<Node>, a: DeviceId, b: DeviceId) {
+  for _ in 0..3 {
+    for (from, to) in [(a, b), (b, a)] {
+      nodes[from].finish_sweep()
+      send(edit nodes, from, to)
+    }
+  }
+
+  expect nodes[a].messages_for(b).is_empty() and nodes[b].messages_for(a).is_empty()
+}
+
+test "getting the marker isn't confirming it" {
+  var nodes = three_nodes()
+  nodes[0].forget(ada)
+  expect nodes[0].messages_for(1) == [Message.marker(Marker { candidate: ada, confirmed_by: [] })]
+  send(edit nodes, 0, 1)
+  send(edit nodes, 0, 2)
+  expect nodes[0].status(ada) == :waiting_for([0, 1, 2])
+}
+
+test "an erasure completes through a go-between, and not before the last device confirms" {
+  var nodes = three_nodes()
+  letter = nodes[2].write(:letter(ada, "Dear firm"))
+  nodes[0].forget(ada)
+  sync(edit nodes, 0, 1)
+  expect nodes[0].status(ada) == :waiting_for([2])
+
+  sync(edit nodes, 1, 2)
+  expect nodes[2].text_of(letter) is none
+  expect nodes[0].status(ada) == :waiting_for([2])
+
+  sync(edit nodes, 0, 1)
+  expect nodes.all(node => node.status(ada) == :complete)
+}
+
+test "an old acknowledgment doesn't stop a newer confirmation from being sent" {
+  var nodes = three_nodes()
+  nodes[0].forget(ada)
+  old_answer = nodes[1].receive(0, nodes[0].messages_for(1)[0]) else panic("a marker is answered")
+  nodes[0].finish_sweep()
+  _ = nodes[0].receive(1, old_answer)
+  expect nodes[0].messages_for(1) == [Message.marker(Marker { candidate: ada, confirmed_by: [0] })]
+}
+
+test "a marker that wasn't passed on before a crash is passed on after it" {
+  var nodes = three_nodes()
+  nodes[0].forget(ada)
+  nodes[0].finish_sweep()
+  nodes[0].restart()
+  sync(edit nodes, 0, 1)
+  expect nodes[1].status(ada) == :waiting_for([2])
+}
+
+test "a device doesn't take another's word that it has confirmed" {
+  var node = Node(0, 2)
+  _ = node.receive(1, :marker(Marker { candidate: ada, confirmed_by: [0, 1] }))
+  expect node.status(ada) == :waiting_for([0])
+}
