@@ -118,6 +118,11 @@ pub fn Node.is_sweeping(self) -> Bool {
 // Takes the next step of the unfinished erasures, which is to scrub the store, or else to scrub the
 // queues and confirm. A crash can come between the two.
 pub fn Node.sweep(edit self) {
+  // A device confirms only for itself.
+  claim every confirmation in @confirmations {
+    (old @confirmations).has(confirmation) or confirmation.device == @id
+  }
+
   if not @awaiting_queue_sweep.is_empty() {
     for edit queue in @queues { queue.scrub(@forgotten) }
     for candidate in @awaiting_queue_sweep {

@@ -1,0 +1,67 @@
+import ./drafts { Citation, Writing }
+
+const ada = CandidateId(1)
+
+fn Cluster.deliver_with_answer(edit self, id: PacketId) {
+  if @deliver(id) is some(answer) { expect @deliver(answer) is none }
+}
+
+// Lets these devices sweep and talk to each other until they've nothing more to say.
+fn Cluster.sync(edit self, devices: [DeviceId]) {
+  for _ in 0..5 {
+    for from in devices {
+      @sweep(from)
+      for to in devices.filter(to => to != from) {
+        for id in @send(from, to) { @deliver_with_answer(id) }
+      }
+    }
+  }
+}
+
+fn Cluster.readable_texts(self) -> List<Text> {
+  @nodes.flat_map(node => ([node.store] + node.queues).flat_map(shelf => {
+    shelf.records.values().flat_map(record => record.passages.filter_map(passage => passage.text))
+  }))
+}
+
+fn note_on(record: RecordId) -> Draft {
+  :note(Writing { citations: [Citation { record }], text: "Keen" })
+}
+
+test "a note on a note is scrubbed by a device that has seen neither source" {
+  var cluster = Cluster(2)
+  letter = cluster.write(1, :letter(ada, "Dear firm"))
+  first = cluster.write(1, note_on(letter))
+  second = cluster.write(1, note_on(first))
+  cluster.forget(0, ada)
+
+  _ = cluster.deliver(cluster.send(1, 0)[2])
+  expect cluster.nodes[0].store.records.keys() == [second]
+  expect cluster.nodes[0].store.records[second].passages[0].text is none
+}
+
+test "packets that were held back or are replayed revive nothing after completion" {
+  var cluster = Cluster(3)
+  letter = cluster.write(0, :letter(ada, "Dear firm"))
+  _ = cluster.write(0, note_on(letter))
+  _ = cluster.send(0, 2)
+  cluster.sync([0, 1])
+  cluster.forget(1, ada)
+  cluster.sync([0, 1])
+  expect cluster.status(1, ada) == :waiting_for([2])
+
+  cluster.sync([1, 2])
+  expect cluster.status(1, ada) == :complete
+  expect cluster.nodes[2].store.records.is_empty()
+
+  for device in 0..3 { cluster.restart(device) }
+  for id in 0..cluster.packets.size { cluster.deliver_with_answer(id) }
+  expect cluster.nodes[2].store.records.size == 2
+  expect cluster.readable_texts().is_empty()
+}
+
+test "a packet that's sent again is remembered once" {
+  var cluster = Cluster(2)
+  _ = cluster.write(0, :letter(ada, "Dear firm"))
+  for _ in 0..2 { expect cluster.send(0, 1) == [0] }
+}
