@@ -9,7 +9,11 @@ pub data Packet { from: DeviceId, to: DeviceId, message: Message }
 // A packet's position among those that were sent. One that's sent again keeps its position.
 pub type PacketId = Size
 
-pub type Cluster { pub readonly nodes: List<Node>, pub readonly packets: Set<Packet> }
+pub type Cluster {
+  pub readonly nodes: List<Node>,
+  pub readonly packets: Set<Packet>,
+  requests: ProofOnly<List<CandidateId>> = proof_only([]),  // Everyone who asked to be forgotten.
+}
   claim every device, node in @nodes { node.id == device and node.queues.size == @nodes.size }
 
   // No device or packet has a confirmation that wasn't given.
@@ -18,6 +22,16 @@ pub type Cluster { pub readonly nodes: List<Node>, pub readonly packets: Set<Pac
   }
 
   claim every packet in @packets { is_truthful(@nodes, packet.message) }
+
+  // Nobody is forgotten who didn't ask to be.
+  claim every node in @nodes {
+    every candidate in node.forgotten { @requests.has(candidate) }
+  }
+  claim every packet in @packets {
+    every candidate: CandidateId {
+      if packet.message.marks(candidate) { @requests.has(candidate) }
+    }
+  }
 
   // A confirmation stays given, so an erasure that's complete stays complete.
   claim every method {
@@ -64,6 +78,7 @@ pub fn Cluster.write(edit self, device: DeviceId, draft: Draft) -> RecordId {
 }
 
 pub fn Cluster.forget(edit self, device: DeviceId, candidate: CandidateId) {
+  @requests = proof_only(@requests + [candidate])
   @nodes[device].forget(candidate)
 }
 

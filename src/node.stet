@@ -20,6 +20,13 @@ pub spec fn Message.reports(self, confirmation: Confirmation) -> Bool {
   }
 }
 
+pub spec fn Message.marks(self, candidate: CandidateId) -> Bool {
+  match self {
+    :marker(marker) | :marker_stored(marker) => marker.candidate == candidate
+    :record(_) | :record_stored(_) => false
+  }
+}
+
 pub type Status = complete | waiting_for(List<DeviceId>)
 
 pub type Node {
@@ -40,6 +47,9 @@ pub type Node {
   untold: List<Set<CandidateId>>,
 }
   claim @id < @queues.size
+  claim every candidates in @untold {
+    every candidate in candidates { @forgotten.has(candidate) }
+  }
   claim every candidate in @awaiting_store_sweep { @forgotten.has(candidate) }
   claim every candidate in @awaiting_queue_sweep {
     @forgotten.has(candidate) and not @store.reveals(candidate)
@@ -69,6 +79,13 @@ pub type Node {
     }
   }
 
+  // Everyone else's passages keep their text and their place, and erased text never comes back.
+  claim every method {
+    every id, before in (old @store).records {
+      @store.records.get(id) is some(after) and after.preserves(before, @forgotten)
+    }
+  }
+
 pub spec fn Node.reveals(self, candidate: CandidateId) -> Bool {
   @store.reveals(candidate) or any queue in @queues { queue.reveals(candidate) }
 }
@@ -86,7 +103,12 @@ pub fn Node.new(id: DeviceId, device_count: Size) -> Node {
 
 // Stores a new record, and queues it for every other device.
 pub fn Node.write(edit self, draft: Draft) -> RecordId {
+  claim if succeeds {
+    @store.records[result].is_scrubbed_from(drafts.compose(old @store, result, draft), @forgotten)
+  }
+
   record = drafts.compose(@store, RecordId { author: @id, serial: @next_serial }, draft)
+  if @store.records.has(record.id) { panic("a device never reuses a serial number") }
   @next_serial += 1
   @store.add(record, @forgotten)
   for peer in 0..@queues.size {
@@ -186,17 +208,29 @@ pub fn Node.messages_for(self, peer: DeviceId) -> List<Message> {
   markers + @queues[peer].records.map((_, record) => Message.record(record.scrubbed(@forgotten)))
 }
 
-// Whether every confirmation that the message reports is on this device's disk.
+// Whether every marker and confirmation in the message is on this device's disk.
 pub spec fn Node.stands_behind(self, message: Message) -> Bool {
-  every confirmation: Confirmation {
-    if message.reports(confirmation) { @confirmations.has(confirmation) }
-  }
+  (every candidate: CandidateId {
+    if message.marks(candidate) { @forgotten.has(candidate) }
+  })
+    and every confirmation: Confirmation {
+      if message.reports(confirmation) { @confirmations.has(confirmation) }
+    }
 }
 
 // Handles a message, however late or often it comes, and returns the acknowledgment if one is due.
 pub fn Node.receive(edit self, sender: DeviceId, message: Message) -> Message? {
   claim every confirmation in @confirmations {
     (old @confirmations).has(confirmation) or message.reports(confirmation)
+  }
+
+  claim every candidate in @forgotten {
+    (old @forgotten).has(candidate) or message.marks(candidate)
+  }
+
+  // A late record loses the text that's derived from a forgotten candidate, and no other.
+  claim if message is :record(record) and not (old @store).records.has(record.id) {
+    @store.records[record.id].is_scrubbed_from(record, @forgotten)
   }
 
   claim if result is some(answer) { @stands_behind(answer) and answer is not :record(_) }

@@ -46,6 +46,20 @@ pub spec fn Record.is_scrubbed_from(self, original: Record, forgotten: Set<Candi
     }
 }
 
+// Whether this is `original`, but for any text that it has lost and that's derived from
+// `forgotten`.
+pub spec fn Record.preserves(self, original: Record, forgotten: Set<CandidateId>) -> Bool {
+  @id == original.id
+    and @kind == original.kind
+    and @passages.size == original.passages.size
+    and every position, before in original.passages {
+      after = @passages[position]
+      after == before
+        or (after == Passage { ..before, text: none }
+          and any candidate in before.candidates { forgotten.has(candidate) })
+    }
+}
+
 // An erased passage keeps its place and its opaque ids, so that the entries after it don't move up,
 // and so that whatever cites it later is known to be derived from the same candidates.
 pub fn Record.scrub(edit self, forgotten: Set<CandidateId>) {
