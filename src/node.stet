@@ -192,6 +192,10 @@ fn Node.marker_for(self, candidate: CandidateId) -> Marker {
   Marker { candidate, confirmed_by }
 }
 
+pub fn Node.has_messages_for(self, peer: DeviceId) -> Bool {
+  not (@untold[peer].is_empty() and @queues[peer].records.is_empty())
+}
+
 // Returns all that the peer hasn't acknowledged, markers first. Sending it again does no harm.
 pub fn Node.messages_for(self, peer: DeviceId) -> List<Message> {
   claim every message in result {

@@ -1,0 +1,178 @@
+// Decides what happens when: it delays, loses and replays packets, and crashes devices. The same
+// seed and the same calls always give the same run.
+import random
+import ./cluster { Cluster, PacketId }
+import ./drafts { Draft }
+import ./records { CandidateId, DeviceId, RecordId }
+
+// A device sends what's unacknowledged this often, which is just longer than a clean round trip.
+const ticks_between_sends = 3
+
+pub type Percent = Int where 0 <= it <= 100
+
+pub data Faults {
+  delay: Size = 0,      // A packet takes one tick, and up to this many more.
+  loss: Percent = 0,    // The chance that a packet is lost.
+  replay: Percent = 0,  // The chance, in each tick, that an old packet turns up again.
+  crash: Percent = 0,   // The chance, in each tick, that a device crashes and misses that tick.
+}
+
+// What happened in a stretch of time.
+pub data Tally { ticks: Int = 0, sent: Int = 0, lost: Int = 0, replayed: Int = 0, crashes: Int = 0 }
+
+// An offline device still works, but a crashed one does nothing until it's restarted.
+pub data Condition { is_online: Bool = true, is_running: Bool = true }
+
+pub data Crashed { device: DeviceId }
+
+data Flight { due: Int, packet: PacketId }
+
+pub type Simulator {
+  pub readonly cluster: Cluster,
+  pub readonly conditions: List<Condition>,
+  pub faults: Faults = Faults {},
+  rng: random.Rng,
+  now: Int = 0,
+  flights: Heap<Flight> = Heap(),
+  tally: Tally = Tally {},
+}
+
+pub fn Simulator.new(device_count: Size, take rng: random.Rng) -> Simulator {
+  conditions = List.filled(device_count, Condition {})
+  Simulator { cluster: Cluster(device_count), conditions, rng }
+}
+
+pub fn Simulator.check_running(self, device: DeviceId) {
+  if not @conditions[device].is_running { fail Crashed { device } }
+}
+
+pub fn Simulator.write(edit self, device: DeviceId, draft: Draft) -> RecordId {
+  @check_running(device)
+  @cluster.write(device, draft)
+}
+
+pub fn Simulator.forget(edit self, device: DeviceId, candidate: CandidateId) {
+  @check_running(device)
+  @cluster.forget(device, candidate)
+}
+
+pub fn Simulator.set_online(edit self, device: DeviceId, is_online: Bool) {
+  @conditions[device].is_online = is_online
+}
+
+pub fn Simulator.crash(edit self, device: DeviceId) { @conditions[device].is_running = false }
+
+pub fn Simulator.restart(edit self, device: DeviceId) {
+  @cluster.restart(device)
+  @conditions[device].is_running = true
+}
+
+pub fn Simulator.run(edit self, ticks: Size) -> Tally {
+  for _ in 0..ticks { @tick() }
+  @take_tally()
+}
+
+// Runs with no new faults until no device has anything left to do, short of reaching one that's
+// offline or crashed. A packet that was already delayed for longer stays on its way.
+pub fn Simulator.settle(edit self) -> Tally {
+  faults = replace(edit @faults, Faults {})
+  while @has_work() { @tick() }
+  @faults = faults
+  @take_tally()
+}
+
+// Delivers every packet that was ever sent once more, in a random order, and with no time passing.
+pub fn Simulator.replay_everything(edit self) -> Tally {
+  var packets: List<PacketId> = List.filled_by(@cluster.packets.size, id => id)
+  @rng.shuffle(edit packets)
+  for packet in packets { @arrive(packet) }
+  @tally.replayed += packets.size
+  @take_tally()
+}
+
+fn Simulator.take_tally(edit self) -> Tally { replace(edit @tally, Tally {}) }
+
+fn Simulator.is_reachable(self, device: DeviceId) -> Bool {
+  @conditions[device].is_online and @conditions[device].is_running
+}
+
+fn Simulator.can_send(self, from: DeviceId, to: DeviceId) -> Bool {
+  from != to and @is_reachable(from) and @is_reachable(to)
+}
+
+fn Simulator.has_work(self) -> Bool {
+  for device, node in @cluster.nodes {
+    if @conditions[device].is_running and node.is_sweeping() { return true }
+    for peer in 0..@conditions.size {
+      if @can_send(device, peer) and node.has_messages_for(peer) { return true }
+    }
+  }
+
+  false
+}
+
+fn Simulator.happens(edit self, chance: Percent) -> Bool { @rng.below(100) < chance }
+
+fn Simulator.tick(edit self) {
+  @now += 1
+  @tally.ticks += 1
+  crashed = @crash_some()
+
+  if not @cluster.packets.is_empty() and @happens(@faults.replay) {
+    @tally.replayed += 1
+    @arrive(@rng.below(@cluster.packets.size))
+  }
+
+  while @flights.peek() is some(flight) and flight.due <= @now {
+    packet = flight.packet
+    @flights.pop(is_sooner)
+    @arrive(packet)
+  }
+
+  for device in 0..@conditions.size {
+    if @conditions[device].is_running { @cluster.sweep(device) }
+    if (@now + device) % ticks_between_sends == 0 { @send_from(device) }
+  }
+
+  for device in crashed { @restart(device) }
+}
+
+fn Simulator.crash_some(edit self) -> List<DeviceId> {
+  var crashed = List<DeviceId>()
+  for device in 0..@conditions.size {
+    if @conditions[device].is_running and @happens(@faults.crash) {
+      @crash(device)
+      crashed.push(device)
+    }
+  }
+
+  @tally.crashes += crashed.size
+  crashed
+}
+
+fn Simulator.send_from(edit self, device: DeviceId) {
+  for peer in 0..@conditions.size {
+    if not @can_send(device, peer) { continue }
+    for packet in @cluster.send(device, peer) { @launch(packet) }
+  }
+}
+
+fn Simulator.launch(edit self, packet: PacketId) {
+  @tally.sent += 1
+  if @happens(@faults.loss) {
+    @tally.lost += 1
+  } else {
+    due = @now + 1 + @rng.between(0, @faults.delay)
+    @flights.push(Flight { due, packet }, is_sooner)
+  }
+}
+
+fn Simulator.arrive(edit self, packet: PacketId) {
+  if not @is_reachable(@cluster.packets.key_at(packet).to) {
+    @tally.lost += 1
+  } else if @cluster.deliver(packet) is some(answer) {
+    @launch(answer)
+  }
+}
+
+fn is_sooner(a: Flight, b: Flight) -> Bool { (a.due, a.packet) < (b.due, b.packet) }
