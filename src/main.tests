@@ -44,17 +44,20 @@ test "a candidate's text can't send escape codes to the terminal" with scenarios
   )
 }
 
-table Slip       | line: Str                       | message: Str {
-  second_roster  | "devices d"                     | "the devices are already registered"
-  unknown_device | "show d"                        | "there's no device named 'd'"
-  unknown_record | "note a n memo x"               | "there's no record named 'memo'"
-  reused_name    | "note a cv1 cv2 x"              | "there's already a record named 'cv1'"
-  stranger       | "letter a l cyd x"              | "'cyd' hasn't applied"
-  not_arrived    | "note b n cv1 x"                | "b doesn't have 'cv1'"
-  no_such_entry  | "note a n cv1#2 x"              | "a doesn't have 'cv1#2'"
-  mixed_entry    | "shortlist a s cv1 x cv1,cv2 y" | "entry 2 draws on more than one candidate"
-  crashed        | "apply c cv3 cyd x"             | "c has crashed, and needs a restart"
-  bad_syntax     | "run"                           | "expected: run TICKS"
+table Slip        | line: Str                       | message: Str {
+  second_roster   | "devices d"                     | "the devices are already registered"
+  unknown_device  | "show d"                        | "there's no device named 'd'"
+  unknown_record  | "note a n memo x"               | "there's no record named 'memo'"
+  reused_name     | "note a cv1 cv2 x"              | "there's already a record named 'cv1'"
+  stranger        | "letter a l cyd x"              | "'cyd' hasn't applied"
+  not_arrived     | "note b n cv1 x"                | "b doesn't have 'cv1'"
+  no_such_entry   | "note a n cv1#2 x"              | "a doesn't have 'cv1#2'"
+  mixed_entry     | "shortlist a s cv1 x cv1,cv2 y" | "entry 2 draws on more than one candidate"
+  crashed         | "apply c cv3 cyd x"             | "c has crashed, and needs a restart"
+  crashed_report  | "report c"                      | "c has crashed, and needs a restart"
+  crashed_request | "forget c ada"                  | "c has crashed, and needs a restart"
+  strange_request | "forget a cyd"                  | "'cyd' hasn't applied"
+  bad_syntax      | "run"                           | "expected: run TICKS"
 }
 
 test "a mistake stops the script, and names its line" with scenarios {
@@ -81,5 +84,129 @@ test "a script can be a file, or empty" with scenarios {
     expect run_command("", input: "") == CommandResult {}
     expect run_command("x")
       == CommandResult { exit_code: 2, stderr: "forget: \"x\": no such file or folder\n" }
+  })
+}
+
+// With the default seed, these are the ids that the first and the second applicant are given.
+const first_id = "458df629d8b843a8"
+const second_id = "d14224b2094538be"
+
+test "a report names what was erased, and who is outstanding" with scenarios {
+  script = """
+    devices office ana ben
+    apply office cv ada "I write compilers"
+    apply office other-cv bob "I run data centres"
+    shortlist office final other-cv Solid cv Strong
+    settle
+    offline ben
+    crash ana
+    forget office ada
+    report office
+    settle
+    note ben late final#2 "Call Ada"
+    report office
+    report ben
+    restart ana
+    online ben
+    settle
+    report ana
+    show ben
+    """
+
+  expect_output(script, """
+    office knows of 1 erasure
+      marker {first_id} (ada): incomplete, waiting for office, ana, ben
+    office knows of 1 erasure
+      marker {first_id} (ada): incomplete, waiting for ana, ben
+        erased letter cv
+        erased shortlist final#2
+    ben knows of 0 erasures
+    ana knows of 1 erasure
+      marker {first_id} (ada): complete, confirmed by every device
+        erased letter cv
+        erased shortlist final#2
+        erased note late
+    ben holds 4 records
+      letter cv: [erased]
+      letter other-cv: "I run data centres"
+      shortlist final#1 from other-cv: "Solid"
+      shortlist final#2 from cv: [erased]
+      note late from final#2: [erased]
+    """)
+}
+
+test "a request covers an application that the device has never seen" with scenarios {
+  script = """
+    devices office ben
+    apply office cv ada First
+    offline ben
+    apply ben second-cv ada Second
+    forget office ada
+    online ben
+    settle
+    show ben
+    """
+
+  expect_output(script, """
+    ben holds 2 records
+      letter second-cv: [erased]
+      letter cv: [erased]
+    """)
+}
+
+test "a fresh application starts clean, even while the erasure is under way" with scenarios {
+  script = """
+    devices office ben
+    apply ben cv ada Old
+    offline ben
+    forget office ada
+    letter ben straggler ada "Also old"
+    apply ben new-cv ada New
+    letter ben new-letter ada "Also new"
+    note ben both cv,new-cv "She's applied before"
+    online ben
+    settle
+    replay
+    show office
+    """
+
+  expect_output(script, """
+    replayed 14 old packets
+    office holds 5 records
+      letter cv: [erased]
+      letter straggler: [erased]
+      letter new-cv: "New"
+      letter new-letter: "Also new"
+      note both from cv,new-cv: [erased]
+    """)
+}
+
+test "a second request also covers the first, if that's stuck on a crashed device" with scenarios {
+  script = """
+    devices office ben
+    apply office cv ada Old
+    forget ben ada
+    crash ben
+    apply office new-cv ada New
+    forget office ada
+    settle
+    report office
+    """
+
+  expect_output(script, """
+    office knows of 2 erasures
+      marker {first_id} (ada): incomplete, waiting for ben
+        erased letter cv
+      marker {second_id} (ada): incomplete, waiting for ben
+        erased letter new-cv
+    """)
+}
+
+test "an id depends on the seed, and not on the candidate's name" with scenarios {
+  name = each("ada", "bob")
+  input = "devices a\napply a cv {name} x\nforget a {name}\nreport a\n"
+  with_tool(() => {
+    expect run_command("", input: input).stdout.contains(first_id)
+    expect not run_command("--seed 2", input: input).stdout.contains(first_id)
   })
 }

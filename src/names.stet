@@ -10,6 +10,7 @@ pub type Names {
   shortlists: Set<RecordId> = Set(),
   // Every id that each candidate has been given, oldest first. In life, the candidate keeps these.
   candidate_ids: Map<Text, List<CandidateId>> = Map(),
+  candidate_names: Map<CandidateId, Text> = Map(),
 }
 
 pub fn Names.new(devices: [Text]) -> Names {
@@ -54,6 +55,13 @@ pub fn Names.latest_id(self, candidate: Str) -> CandidateId? {
   (try @candidate_ids.get(candidate)).last()
 }
 
+pub fn Names.ids_of(self, candidate: Str) -> List<CandidateId> {
+  @candidate_ids.get(candidate) else fail Mistake { message: "'{candidate}' hasn't applied" }
+}
+
+pub fn Names.candidate_name(self, id: CandidateId) -> Str { @candidate_names[id] }
+
 pub fn Names.add_id(edit self, candidate: Str, id: CandidateId) {
   @candidate_ids.get_or_insert(candidate, []).push(id)
+  @candidate_names[id] = candidate
 }

@@ -11,6 +11,7 @@ pub type Runner {
   simulator: Simulator,
   names: Names,
   id_source: random.Rng,  // Apart from the simulator's, so that faults don't change the ids.
+  given_up: Set<CandidateId> = Set(),  // The ids whose owners have asked to be forgotten.
 }
 
 // Takes a script's first step, which has to register the devices.
@@ -61,7 +62,11 @@ fn Runner.act(edit self, device: DeviceId, action: Action) -> List<Text> {
         @names,
       )
     }
-    :forget(_) | :report => fail Mistake { message: "erasure isn't available yet" }
+    :forget(candidate) => @forget(device, candidate)
+    :report => {
+      @simulator.check_running(device)
+      return views.report_lines(@simulator.cluster, device, @names)
+    }
   }
 
   []
@@ -71,7 +76,7 @@ fn Runner.write(edit self, device: DeviceId, record: Str, content: Content) {
   @names.check_unused(record)
   draft: Draft = match content {
     :application(candidate, text) => :letter(@id_for_application(candidate), text)
-    :letter(candidate, text) => :letter(@latest_id(candidate), text)
+    :letter(candidate, text) => :letter(@id_for_letter(candidate), text)
     :reply(wording) => :reply(@resolve(wording))
     :note(wording) => :note(@resolve(wording))
     :shortlist(entries) => :shortlist(entries.map(wording => @resolve(wording)))
@@ -81,16 +86,26 @@ fn Runner.write(edit self, device: DeviceId, record: Str, content: Content) {
   @names.add_record(record, id, is_shortlist: draft is :shortlist(_))
 }
 
-// A candidate who applies twice keeps one id, so that one marker covers both applications.
+// A candidate who applies twice keeps one id, so that one marker covers both applications. One who
+// has asked to be forgotten gets a new id, whether or not that erasure is complete.
 fn Runner.id_for_application(edit self, candidate: Str) -> CandidateId {
-  if @names.latest_id(candidate) is some(id) { return id }
+  if @names.latest_id(candidate) is some(id) and not @given_up.has(id) { return id }
   id = CandidateId(@id_source.next())
   @names.add_id(candidate, id)
   id
 }
 
-fn Runner.latest_id(self, candidate: Str) -> CandidateId {
-  @names.latest_id(candidate) else fail Mistake { message: "'{candidate}' hasn't applied" }
+fn Runner.id_for_letter(self, candidate: Str) -> CandidateId {
+  @names.ids_of(candidate).last() else panic("a candidate is named along with their first id")
+}
+
+// A request names every id that the candidate has had, since an earlier request may be stuck on a
+// device that never comes back.
+fn Runner.forget(edit self, device: DeviceId, candidate: Str) {
+  for id in @names.ids_of(candidate) {
+    @simulator.forget(device, id)
+    @given_up.add(id)
+  }
 }
 
 fn Runner.resolve(self, wording: Wording) -> Writing {
