@@ -210,3 +210,34 @@ test "an id depends on the seed, and not on the candidate's name" with scenarios
     expect not run_command("--seed 2", input: input).stdout.contains(first_id)
   })
 }
+
+const ada_story: [u8] = embed "../stories/ada.txt"
+
+test "Ada's story ends the same way under any seed's faults" with scenarios {
+  seed = each(1..=20)
+  with_tool(() => {
+    result = run_command("--seed {seed}", input: ada_story.utf8_lossy())
+    expect result.exit_code == 0
+    expect result.stdout.contains("(ada): incomplete, waiting for ben\n")
+    expect result.stdout.contains("(ada): complete, confirmed by every device\n")
+
+    (_, some(ending)) = result.stdout.cut_text("ben holds 7 records\n") else panic("ben is shown")
+    expect ending.lines().sorted() == [
+      `  letter ada-cv: [erased]`,
+      `  letter bob-cv: "I run data centres"`,
+      `  letter new-cv: "Now I write databases"`,
+      `  note reminder from train-note: [erased]`,
+      `  note train-note from invite: [erased]`,
+      `  reply invite from ada-cv: [erased]`,
+      `  shortlist final#1 from ada-cv: [erased]`,
+      `  shortlist final#2 from bob-cv: "Bob: solid, second interview"`,
+    ]
+  })
+}
+
+test "the same seed gives the same run" with scenarios {
+  with_tool(() => {
+    input = ada_story.utf8_lossy()
+    expect run_command("--seed 7", input: input) == run_command("--seed 7", input: input)
+  })
+}
