@@ -50,6 +50,7 @@ pub type Node {
   claim every candidates in @untold {
     every candidate in candidates { @forgotten.has(candidate) }
   }
+
   claim every candidate in @awaiting_store_sweep { @forgotten.has(candidate) }
   claim every candidate in @awaiting_queue_sweep {
     @forgotten.has(candidate) and not @store.reveals(candidate)
@@ -147,6 +148,12 @@ pub fn Node.sweep(edit self) {
 
   if not @awaiting_queue_sweep.is_empty() {
     for edit queue in @queues { queue.scrub(@forgotten) }
+
+    // With the store done in the step before, nothing is left of these candidates.
+    prove every candidate in @awaiting_queue_sweep {
+      @forgotten.has(candidate) and not @reveals(candidate)
+    }
+
     for candidate in @awaiting_queue_sweep {
       @confirmations.add(Confirmation { candidate, device: @id })
       tell_everyone(edit @untold, candidate)
@@ -214,12 +221,15 @@ pub fn Node.messages_for(self, peer: DeviceId) -> List<Message> {
 
 // Whether every marker and confirmation in the message is on this device's disk.
 pub spec fn Node.stands_behind(self, message: Message) -> Bool {
-  (every candidate: CandidateId {
+  has_marker = every candidate: CandidateId {
     if message.marks(candidate) { @forgotten.has(candidate) }
-  })
-    and every confirmation: Confirmation {
-      if message.reports(confirmation) { @confirmations.has(confirmation) }
-    }
+  }
+
+  has_confirmations = every confirmation: Confirmation {
+    if message.reports(confirmation) { @confirmations.has(confirmation) }
+  }
+
+  has_marker and has_confirmations
 }
 
 // Handles a message, however late or often it comes, and returns the acknowledgment if one is due.
