@@ -19,8 +19,28 @@
    queued messages, and never does again, whatever is delayed, replayed or crashed.
 3. Once a device has the marker, nothing derived from the candidate is newly stored or sent by it,
    however many steps lie between the record and the letter.
-4. Forgetting one candidate costs nobody else anything: other shortlist entries keep their text and
-   their place.
+4. Nothing is erased unless it's derived from someone who asked. Other candidates' shortlist entries
+   keep their text and their place.
 5. A marker says nothing about the person. It holds only opaque identifiers.
 6. A fresh application starts clean: the old erasure doesn't touch it, and it revives nothing.
 7. Once every device can be reached, every erasure completes and every record arrives.
+
+## Other rules
+- An erased passage stays as an empty slot, with its kind, its author and its opaque ids. Markers are
+  kept for good.
+- A candidate who applies twice has one id until they ask to be forgotten. A request covers every id
+  that they've had, with a marker for each, and any device can take it.
+- A `letter` after the request, with no fresh application, is under the old id, and is erased. So is
+  a note that draws on both the old application and the fresh one.
+- A device can only cite records that have reached it. Citing a whole shortlist cites the entries
+  that can still be read there, or all of them if none can.
+- What's written from an erased source is stored as already erased, with no error.
+- A reply quotes its sources' own lines, and not what they quoted. Records are never edited.
+- A record travels only from its author, while markers and confirmations are passed on by anyone.
+- A report has only what its device knows. It can be complete before the empty slot of a late note
+  arrives there to be listed, and two devices can differ for a while.
+- A crash comes between writes to the disk, and never tears one. A crashed device can't write, take a
+  request or report, but `show` still reads its disk. A random crash lasts one tick.
+- A packet for an offline or crashed device is lost, and is sent again once that device is back.
+  `settle` doesn't wait for packets that were already delayed, so they can arrive afterward.
+- A mistake stops the script at that line, and what was printed before it stands.
