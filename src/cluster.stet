@@ -58,6 +58,8 @@ pub fn Cluster.new(device_count: Size) -> Cluster {
 
 // Returns what one device can say of an erasure, from what it has heard.
 pub fn Cluster.status(self, device: DeviceId, candidate: CandidateId) -> Status {
+  claim result == @nodes[device].status(candidate)
+
   // It's complete only if every device has itself confirmed.
   claim if result is :complete {
     every node in @nodes {

@@ -183,8 +183,9 @@ pub fn Node.status(self, candidate: CandidateId) -> Status {
     == every device in 0..@queues.size { @confirmations.has(Confirmation { candidate, device }) }
 
   claim if result is :waiting_for(devices) {
-    every device in 0..@queues.size {
-      devices.has(device) == not @confirmations.has(Confirmation { candidate, device })
+    every device: DeviceId {
+      devices.has(device)
+        == (device < @queues.size and not @confirmations.has(Confirmation { candidate, device }))
     }
   }
 
