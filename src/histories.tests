@@ -4,7 +4,7 @@
 import random
 import ./drafts { Citation, Draft, Writing }
 import ./records { CandidateId, DeviceId, Record, RecordId, Source }
-import ./simulator { Faults, Simulator }
+import ./simulator { Condition, Faults, Simulator }
 
 const device_count = 3
 const people = 3
@@ -99,6 +99,15 @@ fn History.write_shortlist(edit self, device: DeviceId) {
   if not entries.is_empty() { @write(device, :shortlist(entries), passages) }
 }
 
+// Each record or marker that gets through is answered, which shows that it was really delivered.
+fn History.replay(edit self) {
+  answers_due = @simulator.cluster.packets.count(packet => {
+    @simulator.conditions[packet.to] == Condition {} and packet.message is :record(_) | :marker(_)
+  })
+
+  expect @simulator.replay_everything().sent == answers_due
+}
+
 fn History.step(edit self) {
   device = @rng.below(device_count)
   person = @rng.below(people)
@@ -107,7 +116,7 @@ fn History.step(edit self) {
   match @rng.below(30) {
     0..=9 => _ = @simulator.run(@rng.between(1, 3))
     10 => _ = @simulator.settle()
-    11 => _ = @simulator.replay_everything()
+    11 => @replay()
     12..=13 => @simulator.set_online(device, not condition.is_online)
     _ if not condition.is_running => @simulator.restart(device)
     14 => @simulator.crash(device)
@@ -177,7 +186,7 @@ fn History.check_ending(edit self) {
   }
 
   @check()
-  _ = @simulator.replay_everything()
+  @replay()
   @check()
 }
 

@@ -74,3 +74,51 @@ test "an erasure completes while every kind of fault goes on" {
     expect simulator.text_on(device, letter) is none
   }
 }
+
+// Device 0 writes letters, sends each once to device 1, and goes offline so as not to send again.
+fn after_sending_once(count: Size, faults: Faults, seed: Int = 1) -> Simulator {
+  var simulator = Simulator(2, random.new(seed))
+  simulator.faults = faults
+  for _ in 0..count { _ = simulator.write(0, :letter(ada, "Dear firm")) }
+  expect simulator.run(ticks_between_sends).sent == count
+  simulator.set_online(0, false)
+  simulator
+}
+
+// The serial numbers of the device's records, in the order that they reached it.
+fn Simulator.arrivals(self, device: DeviceId) -> List<Int> {
+  @cluster.nodes[device].store.records.map((id, _) => Int(id.serial))
+}
+
+test "replaying everything delivers each old packet, out of order, even if it was lost" {
+  var simulator = after_sending_once(20, Faults { loss: 100 })
+  simulator.faults = Faults {}
+  _ = simulator.run(10)
+  expect simulator.arrivals(1).is_empty()
+
+  expect simulator.replay_everything() == Tally { replayed: 20, sent: 20 }
+  expect simulator.arrivals(1).sorted() == List.filled_by(20, serial => serial)
+  expect not simulator.arrivals(1).is_sorted()
+}
+
+test "a tick's replay delivers one old packet, which can be any of them" {
+  var simulator = after_sending_once(5, Faults { loss: 100 }, each(0..5))
+  simulator.faults = Faults { replay: 100 }
+  expect simulator.run(1) == Tally { ticks: 1, replayed: 1, sent: 1 }
+  expect simulator.arrivals(1).size == 1
+
+  _ = simulator.run(200)
+  expect simulator.arrivals(1).sorted() == [0, 1, 2, 3, 4]
+}
+
+test "a letter that first arrives as a replay, after the erasure, is stored with no text" {
+  var simulator = after_sending_once(1, Faults { loss: 100 })
+  simulator.forget(1, ada)
+  _ = simulator.settle()
+  expect simulator.cluster.status(1, ada) == :waiting_for([0])
+  expect simulator.arrivals(1).is_empty()
+
+  simulator.faults = Faults { replay: 100 }
+  _ = if each(true, false) { simulator.replay_everything() } else { simulator.run(1) }
+  expect simulator.text_on(1, RecordId { author: 0, serial: 0 }) is none
+}
