@@ -169,6 +169,15 @@ pub fn Node.sweep(edit self) {
 // Starts again from what's on the disk. An erasure that isn't confirmed is swept from the top, and
 // every marker is offered to every peer again.
 pub fn Node.restart(edit self) {
+  // Nothing that was in memory is left: it's all worked out again from the disk.
+  claim @awaiting_queue_sweep.is_empty()
+  claim every candidate: CandidateId {
+    @awaiting_store_sweep.has(candidate)
+      == (@forgotten.has(candidate) and not @knows_confirmed(candidate, @id))
+  }
+
+  claim every candidates in @untold { identical(candidates, @forgotten) }
+
   @awaiting_queue_sweep.clear()
   @awaiting_store_sweep = @forgotten.filter(candidate => not @knows_confirmed(candidate, @id))
   for edit candidates in @untold { candidates = copy @forgotten }

@@ -122,3 +122,86 @@ test "a letter that first arrives as a replay, after the erasure, is stored with
   _ = if each(true, false) { simulator.replay_everything() } else { simulator.run(1) }
   expect simulator.text_on(1, RecordId { author: 0, serial: 0 }) is none
 }
+
+type Interruption = no_crash | scripted_crash | random_crash
+
+fn Simulator.interrupt(edit self, interruption: Interruption) {
+  match interruption {
+    :no_crash => {}
+    :scripted_crash => for device in 0..@conditions.size {
+      @crash(device)
+      @restart(device)
+    }
+    :random_crash => {
+      @faults = Faults { crash: 100 }
+      expect @run(1) == Tally { ticks: 1, crashes: @conditions.size }
+      @faults = Faults {}
+    }
+  }
+}
+
+test "a crash loses a sweep's progress, so that it starts again from the store" {
+  interruption = each(Interruption.all)
+  var simulator = three_devices()
+  simulator.forget(0, ada)
+  _ = simulator.run(1)
+  simulator.interrupt(interruption)
+  _ = simulator.run(1)
+  expect simulator.cluster.nodes[0].knows_confirmed(ada, 0) == (interruption == :no_crash)
+
+  _ = simulator.run(1)
+  expect simulator.cluster.nodes[0].knows_confirmed(ada, 0)
+}
+
+test "a crash loses track of who has been told, but no marker or confirmation" {
+  interruption = each(Interruption.all)
+  var simulator = three_devices()
+  simulator.forget(0, ada)
+  _ = simulator.settle()
+  simulator.interrupt(interruption)
+  for device, node in simulator.cluster.nodes {
+    expect node.status(ada) == :complete
+    expect node.has_messages_for((device + 1) % 3) == (interruption != :no_crash)
+  }
+}
+
+test "a packet takes one tick, and any number more up to the delay" {
+  delay = each(0, 1, 5)
+  var simulator = after_sending_once(100, Faults { delay })
+  expect simulator.arrivals(1).is_empty()
+  for _ in 0..=delay {
+    arrived = simulator.arrivals(1).size
+    _ = simulator.run(1)
+    expect simulator.arrivals(1).size > arrived
+  }
+
+  expect simulator.arrivals(1).size == 100
+}
+
+test "delayed packets overtake those that were sent before them" {
+  var simulator = after_sending_once(20, Faults { delay: 5 })
+  _ = simulator.run(6)
+  expect simulator.arrivals(1).size == 20
+  expect not simulator.arrivals(1).is_sorted()
+}
+
+test "a packet is lost if its device goes offline or crashes while it's on its way" {
+  var simulator = after_sending_once(1, Faults {})
+  if each(true, false) { simulator.set_online(1, false) } else { simulator.crash(1) }
+  expect simulator.run(1) == Tally { ticks: 1, lost: 1 }
+  expect simulator.replay_everything() == Tally { replayed: 1, lost: 1 }
+  expect simulator.arrivals(1).is_empty()
+}
+
+test "each fault comes as often as it's set to, also after settling" {
+  var simulator = three_devices()
+  simulator.faults = Faults { loss: 30, replay: 60, crash: 10 }
+  simulator.forget(0, ada)
+  _ = simulator.settle()
+  tally = simulator.run(2000)
+  expect 1100 < tally.replayed < 1300 and 500 < tally.crashes < 700
+
+  var lossy = after_sending_once(2000, Faults { loss: 30 })
+  _ = lossy.run(1)
+  expect 1300 < lossy.arrivals(1).size < 1500
+}
