@@ -181,6 +181,37 @@ test "a fresh application starts clean, even while the erasure is under way" wit
     """)
 }
 
+test "two applications after an erasure share one new id" with scenarios {
+  script = """
+    devices office
+    apply office cv ada Old
+    forget office ada
+    apply office second-cv ada New
+    apply office third-cv ada Newer
+    shortlist office final second-cv,third-cv Strong
+    settle
+    show office
+    forget office ada
+    settle
+    report office
+    """
+
+  expect_output(script, """
+    office holds 4 records
+      letter cv: [erased]
+      letter second-cv: "New"
+      letter third-cv: "Newer"
+      shortlist final#1 from second-cv,third-cv: "Strong"
+    office knows of 2 erasures
+      marker {first_id} (ada): complete, confirmed by every device
+        erased letter cv
+      marker {second_id} (ada): complete, confirmed by every device
+        erased letter second-cv
+        erased letter third-cv
+        erased shortlist final#1
+    """)
+}
+
 test "a second request also covers the first, if that's stuck on a crashed device" with scenarios {
   script = """
     devices office ben

@@ -1,0 +1,114 @@
+// Plays random scripts, so that the ids are those that the command gives out, and compares what it
+// prints with a model. The model has no ids, and knows people and records by their names.
+
+const devices: List<Text> = ["office", "ana", "ben"]
+const people: List<Text> = ["ada", "bob"]
+
+// A person's time with the firm, from an application until they ask to be forgotten.
+data Spell { person: Text, number: Int }
+
+// `heading` is what `show` prints before the text, such as `note r3 from r1,r2#1`.
+data Entry { heading: Text, spells: Set<Spell>, text: Text }
+
+type Story {
+  runner: Runner,
+  rng: random.Rng,
+  latest: Map<Text, Spell> = Map(),
+  asked: Set<Spell> = Set(),
+  entries: Map<Text, Entry> = Map(),  // By the passage's name, such as `r2#1`.
+}
+
+fn Story.new(seed: u64) -> Story {
+  var story = Story { runner: Runner(:devices(devices), seed), rng: random.stream(seed, 2) }
+  _ = story.play("faults delay 4 loss 20 replay 50 crash 5")
+  story
+}
+
+fn Story.play(edit self, line: Str) -> List<Text> {
+  @runner.perform(script.parse_line(line) else panic("the line isn't blank"))
+}
+
+fn Story.pick(edit self, choices: [Text]) -> Text { choices[@rng.below(choices.size)] }
+
+fn Story.write_letter(edit self, verb: Str, device: Str, person: Str) {
+  name = "r{@entries.size}"
+  text = "from-{person}-{name}"
+  _ = @play("{verb} {device} {name} {person} {text}")
+  @entries[name] = Entry { heading: "letter {name}", spells: Set.of([@latest[person]]), text }
+}
+
+fn Story.apply(edit self, device: Str, person: Str) {
+  spell = @latest.get(person) else Spell { person, number: 0 }
+  @latest[person] = if @asked.has(spell) {
+    Spell { person, number: spell.number + 1 }
+  } else {
+    spell
+  }
+
+  @write_letter("apply", device, person)
+}
+
+// The names of the passages that have reached the device.
+fn Story.passages_on(self, device: Str) -> List<Text> {
+  store = @runner.simulator.cluster.nodes[@runner.names.device(device)].store
+  @entries.keys().filter(name => store.records.has(@runner.names.record(name.cut('#').0)))
+}
+
+// Writes a note, or a shortlist with one entry, from two passages that may be the same one.
+fn Story.write_from_sources(edit self, verb: Str, device: Str) {
+  choices = @passages_on(device)
+  if choices.is_empty() { return }
+  (first, second) = (@pick(choices), @pick(choices))
+  spells = @entries[first].spells.union(@entries[second].spells)
+  record = "r{@entries.size}"
+  text = "about-{record}"
+  line = "{verb} {device} {record} {first},{second} {text}"
+  if verb == "shortlist" and spells.size > 1 {
+    expect @play(line) fails Mistake { message: "entry 1 draws on more than one candidate" }
+    return
+  }
+
+  _ = @play(line)
+  name = if verb == "shortlist" { "{record}#1" } else { record }
+  @entries[name] = Entry { heading: "{verb} {name} from {first},{second}", spells, text }
+}
+
+fn Story.step(edit self) {
+  device = @pick(devices)
+  person = @pick(people)
+  match @rng.below(16) {
+    0..=3 => _ = @play("run {@rng.between(1, 3)}")
+    4 => _ = @play("offline {device}")
+    5 => _ = @play("online {device}")
+    6..=8 => @apply(device, person)
+    9 if @latest.has(person) => @write_letter("letter", device, person)
+    10..=11 if @latest.has(person) => {
+      _ = @play("forget {device} {person}")
+      @asked.add(@latest[person])
+    }
+    12..=13 => @write_from_sources("note", device)
+    14..=15 => @write_from_sources("shortlist", device)
+    else => {}
+  }
+}
+
+fn Story.check_ending(edit self) {
+  for device in devices { _ = @play("online {device}") }
+  _ = @play("settle")
+  _ = @play("replay")
+  expected = @entries.map((_, entry) => {
+    text = if entry.spells.has_any(@asked) { "[erased]" } else { "\"{entry.text}\"" }
+    "  {entry.heading}: {text}"
+  })
+
+  for device in devices {
+    expect @play("show {device}")[1..].sorted() == expected.sorted()
+  }
+}
+
+test "however often people apply and ask, each request erases what came before it" (seed: u64) {
+  set_time_limit(120s)
+  var story = Story(seed)
+  for _ in 0..50 { story.step() }
+  story.check_ending()
+}
