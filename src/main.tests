@@ -135,6 +135,30 @@ test "a report names what was erased, and who is outstanding" with scenarios {
     """)
 }
 
+test "a note on several candidates is listed under each one who asked" with scenarios {
+  script = """
+    devices office
+    apply office ada-cv ada A
+    apply office bob-cv bob B
+    apply office cyd-cv cyd C
+    note office all cyd-cv,ada-cv,bob-cv "Hire one"
+    forget office ada
+    forget office bob
+    settle
+    report office
+    """
+
+  expect_output(script, """
+    office knows of 2 erasures
+      marker {first_id} (ada): complete, confirmed by every device
+        erased letter ada-cv
+        erased note all
+      marker {second_id} (bob): complete, confirmed by every device
+        erased letter bob-cv
+        erased note all
+    """)
+}
+
 test "a request covers an application that the device has never seen" with scenarios {
   script = """
     devices office ben

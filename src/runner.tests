@@ -92,6 +92,26 @@ fn Story.step(edit self) {
   }
 }
 
+// Each request has a marker, with all that was derived from that spell listed under it.
+fn Story.check_final_report(edit self, device: Str) {
+  var listed = List<(Text, List<Text>)>()
+  for line in @play("report {device}")[1..] {
+    if line.strip_prefix("    erased ") is some(label) {
+      listed[listed.size - 1].1.push(label)
+    } else {
+      listed.push((line["  marker 0123456789abcdef ".size..], []))
+    }
+  }
+
+  expected = @asked.map(spell => {
+    erased = @entries.values().filter(entry => entry.spells.has(spell))
+    labels = erased.map(entry => Text(entry.heading.cut_text(" from ").0))
+    ("({spell.person}): complete, confirmed by every device", labels.sorted())
+  })
+
+  expect listed.map(((marker, labels)) => (marker, labels.sorted())).sorted() == expected.sorted()
+}
+
 fn Story.check_ending(edit self) {
   for device in devices { _ = @play("online {device}") }
   _ = @play("settle")
@@ -103,6 +123,7 @@ fn Story.check_ending(edit self) {
 
   for device in devices {
     expect @play("show {device}")[1..].sorted() == expected.sorted()
+    @check_final_report(device)
   }
 }
 

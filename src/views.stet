@@ -14,33 +14,107 @@ pub fn tally_line(tally: Tally) -> Text {
 // Reports each erasure that the device has heard of. It uses only what that device knows.
 pub fn report_lines(cluster: Cluster, device: DeviceId, names: Names) -> List<Text> {
   node = cluster.nodes[device]
-  erased = erased_labels(node, names)
   count = node.forgotten.size.with_noun("erasure")
   var lines: List<Text> = ["{names.device_name(device)} knows of {count}"]
-  for candidate, labels in erased {
+  for candidate, sources in erased_passages(node) {
     marker = "marker {u64(candidate).hex(16)} ({names.candidate_name(candidate)})"
     lines.push("  {marker}: {status_phrase(cluster.status(device, candidate), names)}")
-    for label in labels { lines.push("    erased {label}") }
+    for source in sources {
+      record = node.store.records[source.record]
+      lines.push("    erased {passage_label(record, source.position, names)}")
+    }
   }
 
   lines
 }
 
+// Whether the node's store has this passage with no text, and it drew on the candidate.
+spec fn has_erased(node: Node, source: Source, candidate: CandidateId) -> Bool {
+  node.store.records.get(source.record) is some(record)
+    and record.passages.get(source.position) is some(passage)
+    and passage.text is none
+    and passage.candidates.has(candidate)
+}
+
+spec fn lists(erased: Map<CandidateId, List<Source>>, source: Source, under: CandidateId) -> Bool {
+  erased.get(under) is some(sources) and sources.has(source)
+}
+
 // Lists the erased passages in the node's store, under each forgotten candidate that they drew on.
-fn erased_labels(node: Node, names: Names) -> Map<CandidateId, List<Text>> {
-  var erased = Map.of(node.forgotten.keys(), candidate => (candidate, List<Text>()))
-  for _, record in node.store.records {
+fn erased_passages(node: Node) -> Map<CandidateId, List<Source>> {
+  claim every candidate: CandidateId { result.has(candidate) == node.forgotten.has(candidate) }
+
+  // Nothing that was erased is left out, and nothing is listed that can still be read.
+  claim every candidate in node.forgotten {
+    every source: Source {
+      lists(result, source, candidate) == has_erased(node, source, candidate)
+    }
+  }
+
+  var erased = Map.of(node.forgotten.keys(), candidate => (candidate, List<Source>()))
+  for id, record in node.store.records {
+    invariant every candidate: CandidateId {
+      erased.has(candidate) == node.forgotten.has(candidate)
+    }
+
+    invariant every candidate in node.forgotten {
+      every source: Source {
+        lists(erased, source, candidate)
+          == (has_erased(node, source, candidate) and not _rest.has(source.record))
+      }
+    }
+
+    spec before = erased
     for position, passage in record.passages {
-      if passage.text is not none { continue }
-      for candidate in passage.candidates {
-        if edit erased.get(candidate) is some(labels) {
-          labels.push(passage_label(record, position, names))
+      invariant every candidate: CandidateId {
+        erased.has(candidate) == node.forgotten.has(candidate)
+      }
+
+      invariant every candidate in node.forgotten {
+        every source: Source {
+          lists(erased, source, candidate)
+            == (lists(before, source, candidate)
+              or (source.record == id
+                and source.position < position
+                and has_erased(node, source, candidate)))
         }
+      }
+
+      if passage.text is none {
+        list_under(edit erased, passage.candidates, Source { record: id, position })
       }
     }
   }
 
   erased
+}
+
+fn list_under(
+  edit erased: Map<CandidateId, List<Source>>,
+  candidates: [CandidateId],
+  source: Source,
+) {
+  claim every candidate: CandidateId { erased.has(candidate) == (old erased).has(candidate) }
+  claim every candidate: CandidateId {
+    every other: Source {
+      lists(erased, other, candidate)
+        == (lists(old erased, other, candidate)
+          or (other == source and erased.has(candidate) and candidates.has(candidate)))
+    }
+  }
+
+  for at, candidate in candidates {
+    invariant every under: CandidateId { erased.has(under) == (old erased).has(under) }
+    invariant every under: CandidateId {
+      every other: Source {
+        lists(erased, other, under)
+          == (lists(old erased, other, under)
+            or (other == source and erased.has(under) and candidates[..at].has(under)))
+      }
+    }
+
+    if edit erased.get(candidate) is some(sources) { sources.push(source) }
+  }
 }
 
 fn status_phrase(status: Status, names: Names) -> Text {
