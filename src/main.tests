@@ -37,6 +37,39 @@ test "records reach the devices that are online, and stay queued for the others"
     """)
 }
 
+test "show prints text that's still on the disk, until the sweep reaches it" with scenarios {
+  script = """
+    devices office ben
+    offline office
+    apply office cv ada Secret
+    forget office ada
+    show office
+    run 1
+    crash office
+    show office
+    restart office
+    settle
+    online office
+    show office
+    """
+
+  expect_output(script, """
+    office (offline) holds 1 record
+      letter cv: "Secret"
+      queued for ben:
+        letter cv: "Secret"
+    ran 1 tick: 0 packets sent, 0 lost, 0 replayed, 0 crashes
+    office (crashed) holds 1 record
+      letter cv: [erased]
+      queued for ben:
+        letter cv: "Secret"
+    office holds 1 record
+      letter cv: [erased]
+      queued for ben:
+        letter cv: [erased]
+    """)
+}
+
 test "a candidate's text can't send escape codes to the terminal" with scenarios {
   expect_output(
     "devices a\napply a cv ada $'\\x1b[2J'\nshow a",

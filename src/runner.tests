@@ -92,6 +92,16 @@ fn Story.step(edit self) {
   }
 }
 
+// `show` has the text of each stored and queued copy, whether or not it's due to be erased.
+fn Story.check_show(edit self, device: Str) {
+  shown = @play("show {device}").filter_map(line => line.cut_text(": ").1.map(text => Text(text)))
+  node = @runner.simulator.cluster.nodes[@runner.names.device(device)]
+  copies = ([node.store] + node.queues).flat_map(shelf => shelf.records.values())
+  expect shown == copies.flat_map(record => record.passages).map(passage => {
+    if passage.text is some(text) { "\"{text}\"" } else { "[erased]" }
+  })
+}
+
 // Each request has a marker, with all that was derived from that spell listed under it.
 fn Story.check_final_report(edit self, device: Str) {
   var listed = List<(Text, List<Text>)>()
@@ -130,6 +140,10 @@ fn Story.check_ending(edit self) {
 test "however often people apply and ask, each request erases what came before it" (seed: u64) {
   set_time_limit(120s)
   var story = Story(seed)
-  for _ in 0..50 { story.step() }
+  for _ in 0..50 {
+    story.step()
+    for device in devices { story.check_show(device) }
+  }
+
   story.check_ending()
 }
