@@ -26,16 +26,54 @@ fn passage_at(store: Shelf, source: Source) -> read Passage? {
 // is erased.
 pub spec fn inherits(passage: Passage, store: Shelf) -> Bool {
   every source in passage.sources {
-    store.records.get(source.record) is some(record)
-      and record.passages.get(source.position) is some(parent)
+    store.passage(source) is some(parent)
       and every candidate in parent.candidates { passage.candidates.has(candidate) }
       and if parent.text is none { passage.text is none }
+  }
+}
+
+// Whether the passage has no candidates but its sources', and has text unless one of them is
+// erased.
+pub spec fn inherits_only(passage: Passage, store: Shelf) -> Bool {
+  has_no_other_candidate = every candidate in passage.candidates {
+    any source in passage.sources {
+      store.passage(source) is some(parent) and parent.candidates.has(candidate)
+    }
+  }
+
+  has_erased_source = any source in passage.sources {
+    store.passage(source) is some(parent) and parent.text is none
+  }
+
+  has_no_other_candidate and (passage.text is not none or has_erased_source)
+}
+
+spec fn Citation.covers(self, source: Source, store: Shelf) -> Bool {
+  record = store.records.get(@record) else return false
+  passage = record.passages.get(source.position) else return false
+  source.record == @record
+    and if @position is some(position) {
+      source.position == position
+    } else {
+      passage.text is not none or every other in record.passages { other.text is none }
+    }
+}
+
+// Whether the passage's sources are all that was cited, and nothing else.
+spec fn names_what_was_cited(passage: Passage, writing: Writing, store: Shelf) -> Bool {
+  every source: Source {
+    passage.sources.has(source)
+      == any citation in writing.citations { citation.covers(source, store) }
   }
 }
 
 // A whole shortlist stands for the entries that can still be read. Otherwise one erased entry would
 // erase every later note on the others.
 fn sources_of(store: Shelf, citation: Citation) -> List<Source> {
+  claim if succeeds {
+    every source: Source { result.has(source) == citation.covers(source, store) }
+  }
+
   record = store.records.get(citation.record) else fail Refusal.missing_source(citation)
   if citation.position is some(position) {
     if position >= record.passages.size { fail Refusal.missing_source(citation) }
@@ -43,8 +81,35 @@ fn sources_of(store: Shelf, citation: Citation) -> List<Source> {
   }
 
   all = List.filled_by(record.passages.size, at => Source { record: citation.record, position: at })
+  prove every source: Source {
+    if citation.covers(source, store) { all[source.position] == source }
+  }
+
   readable = all.filter(source => record.passages[source.position].text is not none)
+  prove every position, passage in record.passages {
+    if passage.text is not none { readable.has(all[position]) }
+  }
+
   if readable.is_empty() { all } else { readable }
+}
+
+fn cited_sources(store: Shelf, citations: [Citation]) -> List<Source> {
+  claim if succeeds {
+    every source: Source {
+      result.has(source) == any citation in citations { citation.covers(source, store) }
+    }
+  }
+
+  var sources = List<Source>()
+  for at, citation in citations {
+    invariant every source: Source {
+      sources.has(source) == any earlier in citations[..at] { earlier.covers(source, store) }
+    }
+
+    sources.append(sources_of(store, citation))
+  }
+
+  sources
 }
 
 // Quotes the source's own lines, and not those that it quoted in turn.
@@ -55,12 +120,27 @@ fn quotation(text: Str) -> Text {
 
 fn derive(store: Shelf, writing: Writing, is_quoting: Bool = false) -> Passage {
   claim if succeeds { inherits(result, store) and not result.sources.is_empty() }
+  claim if succeeds { inherits_only(result, store) }
+  claim if succeeds { names_what_was_cited(result, writing, store) }
+  claim if succeeds and result.text is some(text) {
+    if is_quoting { text.ends_with(writing.text) } else { text == writing.text }
+  }
 
-  sources = writing.citations.flat_map(citation => sources_of(store, citation))
+  sources = cited_sources(store, writing.citations)
   if sources.is_empty() { fail Refusal.no_sources }
 
   var candidates = Set<CandidateId>(), quoted = "", has_erased_source = false
-  for source in sources {
+  for at, source in sources {
+    invariant every candidate in candidates {
+      any earlier in sources[..at] {
+        store.passage(earlier) is some(parent) and parent.candidates.has(candidate)
+      }
+    }
+
+    invariant has_erased_source == any earlier in sources[..at] {
+      store.passage(earlier) is some(parent) and parent.text is none
+    }
+
     parent = passage_at(store, source) else panic("a source was checked when it was cited")
     candidates.extend(parent.candidates)
     if parent.text is some(text) {
@@ -79,6 +159,14 @@ fn derive_entries(store: Shelf, writings: [Writing]) -> List<Passage> {
   claim if succeeds {
     every entry in result {
       inherits(entry, store) and not entry.sources.is_empty() and entry.candidates.size == 1
+    }
+  }
+
+  claim if succeeds {
+    result.size == writings.size and every position, entry in result {
+      inherits_only(entry, store)
+        and names_what_was_cited(entry, writings[position], store)
+        and if entry.text is some(text) { text == writings[position].text }
     }
   }
 
@@ -101,15 +189,37 @@ pub fn compose(store: Shelf, id: RecordId, draft: Draft) -> Record {
     every passage in result.passages { inherits(passage, store) }
   }
 
-  claim if succeeds and draft is :letter(from, _) {
-    every passage in result.passages { passage.candidates == [from] }
+  claim if succeeds and draft is :letter(from, text) {
+    result.passages == [Passage { sources: [], candidates: [from], text }]
   }
 
   claim if succeeds and draft is not :letter(_, _) {
-    every passage in result.passages { not passage.sources.is_empty() }
+    every passage in result.passages {
+      not passage.sources.is_empty() and inherits_only(passage, store)
+    }
   }
 
-  claim if succeeds and result.kind == :shortlist {
+  // Each passage names what was cited for it, and has the words that were written for it.
+  claim if succeeds and draft is :reply(writing) {
+    result.passages is [reply]
+      and names_what_was_cited(reply, writing, store)
+      and if reply.text is some(text) { text.ends_with(writing.text) }
+  }
+
+  claim if succeeds and draft is :note(writing) {
+    result.passages is [note]
+      and names_what_was_cited(note, writing, store)
+      and if note.text is some(text) { text == writing.text }
+  }
+
+  claim if succeeds and draft is :shortlist(writings) {
+    result.passages.size == writings.size and every position, entry in result.passages {
+      names_what_was_cited(entry, writings[position], store)
+        and if entry.text is some(text) { text == writings[position].text }
+    }
+  }
+
+  claim if succeeds and (draft is :shortlist(_) or result.kind == :shortlist) {
     every entry in result.passages { entry.candidates.size == 1 }
   }
 

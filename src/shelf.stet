@@ -1,5 +1,5 @@
 // A collection of records. A device has one for its store, and one for each peer's queued messages.
-import ./records { CandidateId, Record, RecordId }
+import ./records { CandidateId, Passage, Record, RecordId, Source }
 
 pub type Shelf { pub readonly records: Map<RecordId, Record> }
 
@@ -7,6 +7,11 @@ pub fn Shelf.new() -> Shelf { Shelf { records: Map() } }
 
 pub spec fn Shelf.reveals(self, candidate: CandidateId) -> Bool {
   any _, record in @records { record.reveals(candidate) }
+}
+
+pub spec fn Shelf.passage(self, source: Source) -> Passage? {
+  record = @records.get(source.record) else return none
+  record.passages.get(source.position)
 }
 
 // This is the only way onto a shelf, so a record is always scrubbed before it's stored. A second

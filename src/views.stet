@@ -30,8 +30,7 @@ pub fn report_lines(cluster: Cluster, device: DeviceId, names: Names) -> List<Te
 
 // Whether the node's store has this passage with no text, and it drew on the candidate.
 spec fn has_erased(node: Node, source: Source, candidate: CandidateId) -> Bool {
-  node.store.records.get(source.record) is some(record)
-    and record.passages.get(source.position) is some(passage)
+  node.store.passage(source) is some(passage)
     and passage.text is none
     and passage.candidates.has(candidate)
 }
