@@ -63,6 +63,11 @@ pub type Node {
     }
   }
 
+  // A queued copy has all the text of the stored one, but for those who are forgotten.
+  claim every queue in @queues {
+    every _, record in queue.records { has_copy_of(@store, record, @forgotten) }
+  }
+
   // Nothing takes back a marker or a confirmation.
   claim every method {
     @id == old @id
@@ -80,6 +85,17 @@ pub type Node {
     }
   }
 
+  // Nor does it queue any.
+  claim every method {
+    every candidate in old @forgotten {
+      every peer, queue in @queues {
+        every id, record in queue.records {
+          if record.reveals(candidate) { (old @queues)[peer].records.has(id) }
+        }
+      }
+    }
+  }
+
   // Everyone else's passages keep their text and their place, and erased text never comes back.
   claim every method {
     every id, before in (old @store).records {
@@ -89,6 +105,10 @@ pub type Node {
 
 pub spec fn Node.reveals(self, candidate: CandidateId) -> Bool {
   @store.reveals(candidate) or any queue in @queues { queue.reveals(candidate) }
+}
+
+pub spec fn has_copy_of(store: Shelf, record: Record, forgotten: Set<CandidateId>) -> Bool {
+  store.records.get(record.id) is some(stored) and record.agrees_with(stored, forgotten)
 }
 
 pub fn Node.new(id: DeviceId, device_count: Size) -> Node {
@@ -219,6 +239,11 @@ pub fn Node.messages_for(self, peer: DeviceId) -> List<Message> {
     if message is :record(record) {
       every candidate in @forgotten { not record.reveals(candidate) }
     }
+  }
+
+  // What's sent has all the text of the stored copy, but for those who are forgotten.
+  claim every message in result {
+    if message is :record(record) { has_copy_of(@store, record, @forgotten) }
   }
 
   claim every message in result { @stands_behind(message) }

@@ -2,6 +2,7 @@
 import ./records { CandidateId, Passage, Record, RecordId, Source }
 
 pub type Shelf { pub readonly records: Map<RecordId, Record> }
+  claim every id, record in @records { record.id == id }
 
 pub fn Shelf.new() -> Shelf { Shelf { records: Map() } }
 
@@ -23,6 +24,7 @@ pub fn Shelf.add(edit self, record: Record, forgotten: Set<CandidateId>) {
   }
 
   claim every id, before in old @records { @records.get(id) == before }
+  claim every id, _ in @records { id == record.id or (old @records).has(id) }
   claim every candidate in forgotten {
     if @reveals(candidate) { (old self).reveals(candidate) }
   }
@@ -31,6 +33,11 @@ pub fn Shelf.add(edit self, record: Record, forgotten: Set<CandidateId>) {
 }
 
 pub fn Shelf.remove(edit self, id: RecordId) {
+  claim not @records.has(id)
+  claim every other: RecordId {
+    other == id or @records.get(other) == (old @records).get(other)
+  }
+
   claim every candidate: CandidateId {
     if @reveals(candidate) { (old self).reveals(candidate) }
   }
@@ -43,6 +50,8 @@ pub fn Shelf.scrub(edit self, forgotten: Set<CandidateId>) {
   claim every id, before in old @records {
     @records.get(id) is some(after) and after.is_scrubbed_from(before, forgotten)
   }
+
+  claim every id, _ in @records { (old @records).has(id) }
 
   for _, edit record in @records { record.scrub(forgotten) }
 }
