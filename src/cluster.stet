@@ -1,8 +1,10 @@
 // All the devices, and every packet that they've ever sent. It has no say in what happens when, so
 // its claims hold for any delay, loss, replay or crash that a caller can come up with.
 import ./drafts { Draft }
+import ./lineage { has_derived_text, is_known }
 import ./node { Confirmation, Message, Node, Status }
-import ./records { CandidateId, DeviceId, RecordId }
+import ./records { CandidateId, DeviceId, Record, RecordId }
+import ./shelf { Shelf }
 
 pub data Packet { from: DeviceId, to: DeviceId, message: Message }
 
@@ -13,6 +15,7 @@ pub type Cluster {
   pub readonly nodes: List<Node>,
   pub readonly packets: Set<Packet>,
   requests: ProofOnly<List<CandidateId>> = proof_only([]),  // Everyone who asked to be forgotten.
+  history: ProofOnly<List<Record>> = proof_only([]),  // Each record as its author first stored it.
 }
   claim every device, node in @nodes { node.id == device and node.queues.size == @nodes.size }
 
@@ -33,6 +36,65 @@ pub type Cluster {
     }
   }
 
+  // No id is used for two records.
+  claim every later, record in @history {
+    every earlier in 0..later { @history[earlier].id != record.id }
+  }
+
+  claim every record in @history {
+    record.id.author < @nodes.size and record.id.serial < @nodes[record.id.author].next_serial
+  }
+
+  // Every copy, stored, queued or sent, carries the ids of just those that it's derived from.
+  claim every node in @nodes {
+    every _, record in node.store.records { is_known(record, @history) }
+  }
+
+  claim every node in @nodes {
+    every queue in node.queues {
+      every _, record in queue.records { is_known(record, @history) }
+    }
+  }
+
+  claim every packet in @packets {
+    if packet.message is :record(record) { is_known(record, @history) }
+  }
+
+  // A device that has confirmed holds nothing derived from the candidate, however many steps away.
+  claim every node in @nodes {
+    every confirmation in node.confirmations {
+      if confirmation.device == node.id { is_clean(node, confirmation.candidate, @history) }
+    }
+  }
+
+  // Once a device has the marker, it stores and queues no more of what's derived from the
+  // candidate.
+  claim every method {
+    every device, before in old @nodes {
+      after = @nodes[device]
+      every candidate in before.forgotten {
+        adds_nothing_derived(before.store, after.store, candidate, @history)
+          and every peer, queue in before.queues {
+            adds_nothing_derived(queue, after.queues[peer], candidate, @history)
+          }
+      }
+    }
+  }
+
+  // Nor does it send any.
+  claim every method {
+    every packet in @packets {
+      if not (old @packets).has(packet) and packet.message is :record(record) {
+        @nodes.get(packet.from) is some(sender) and every candidate in sender.forgotten {
+          not has_derived_text(record, candidate, @history)
+        }
+      }
+    }
+  }
+
+  // The history is never rewritten.
+  claim every method { (old @history).is_prefix_of(@history) }
+
   // A confirmation stays given, so an erasure that's complete stays complete.
   claim every method {
     @nodes.size == old @nodes.size and every device, before in old @nodes {
@@ -47,6 +109,28 @@ spec fn was_given(nodes: [Node], confirmation: Confirmation) -> Bool {
 spec fn is_truthful(nodes: [Node], message: Message) -> Bool {
   every confirmation: Confirmation {
     if message.reports(confirmation) { was_given(nodes, confirmation) }
+  }
+}
+
+// Whether the device has no text that's derived from the candidate, stored or queued.
+spec fn is_clean(node: Node, candidate: CandidateId, history: [Record]) -> Bool {
+  is_store_clean = every _, record in node.store.records {
+    not has_derived_text(record, candidate, history)
+  }
+
+  is_store_clean and every queue in node.queues {
+    every _, record in queue.records { not has_derived_text(record, candidate, history) }
+  }
+}
+
+spec fn adds_nothing_derived(
+  before: Shelf,
+  after: Shelf,
+  candidate: CandidateId,
+  history: [Record],
+) -> Bool {
+  every id, record in after.records {
+    before.records.has(id) or not has_derived_text(record, candidate, history)
   }
 }
 
@@ -69,14 +153,44 @@ pub fn Cluster.status(self, device: DeviceId, candidate: CandidateId) -> Status 
 
   // Nobody is told that they're forgotten while any device has their words, stored or queued.
   claim if result is :complete {
-    every node in @nodes { not node.reveals(candidate) }
+    every node in @nodes {
+      not node.reveals(candidate) and is_clean(node, candidate, @history)
+    }
   }
 
   @nodes[device].status(candidate)
 }
 
 pub fn Cluster.write(edit self, device: DeviceId, draft: Draft) -> RecordId {
-  @nodes[device].write(draft)
+  // The history gets the record as it was drafted, but for what its author has to forget.
+  claim if succeeds {
+    author = @nodes[device]
+    stored = author.store.records[result]
+    @history == old @history + [stored]
+      and stored.is_scrubbed_from(
+        drafts.compose((old @nodes)[device].store, result, draft),
+        author.forgotten,
+      )
+  }
+
+  spec history = @history
+  spec nodes = @nodes
+  id = @nodes[device].write(draft)
+  spec record = @nodes[device].store.records[id]
+  proof lineage.new_record_is_known(record, history, nodes[device].store)
+  prove every earlier: Record {
+    if is_known(earlier, history) { is_known(earlier, history + [record]) }
+  } by {
+    lineage.old_record_stays_known(earlier, history, record)
+  }
+
+  prove every _, stored in @nodes[device].store.records { is_known(stored, history + [record]) }
+  prove every queue in @nodes[device].queues {
+    every _, queued in queue.records { is_known(queued, history + [record]) }
+  }
+
+  @history = proof_only(history + [record])
+  id
 }
 
 pub fn Cluster.forget(edit self, device: DeviceId, candidate: CandidateId) {
@@ -84,7 +198,13 @@ pub fn Cluster.forget(edit self, device: DeviceId, candidate: CandidateId) {
   @nodes[device].forget(candidate)
 }
 
-pub fn Cluster.sweep(edit self, device: DeviceId) { @nodes[device].sweep() }
+pub fn Cluster.sweep(edit self, device: DeviceId) {
+  spec before = @nodes
+  @nodes[device].sweep()
+  prove every id, record in @nodes[device].store.records { is_known(record, @history) } by {
+    lineage.copy_is_known(record, before[device].store.records[id], @history)
+  }
+}
 
 pub fn Cluster.restart(edit self, device: DeviceId) { @nodes[device].restart() }
 

@@ -48,6 +48,22 @@ pub spec fn inherits_only(passage: Passage, store: Shelf) -> Bool {
   has_no_other_candidate and (passage.text is not none or has_erased_source)
 }
 
+// Whether a letter carries one id, and any other passage just the ids of its sources.
+pub spec fn takes_ids_from_sources(record: Record, store: Shelf) -> Bool {
+  every passage in record.passages {
+    if record.kind == :letter {
+      passage.candidates.size == 1
+    } else {
+      (every source in passage.sources { store.passage(source) is not none })
+        and every candidate: CandidateId {
+          passage.candidates.has(candidate) == any source in passage.sources {
+            store.passage(source) is some(parent) and parent.candidates.has(candidate)
+          }
+        }
+    }
+  }
+}
+
 spec fn Citation.covers(self, source: Source, store: Shelf) -> Bool {
   record = store.records.get(@record) else return false
   passage = record.passages.get(source.position) else return false
@@ -184,7 +200,11 @@ fn derive_entries(store: Shelf, writings: [Writing]) -> List<Passage> {
 
 // The draft's sources have to be in `store`.
 pub fn compose(store: Shelf, id: RecordId, draft: Draft) -> Record {
-  claim if succeeds { result.id == id }
+  claim if succeeds {
+    result.id == id and (result.kind == :letter) == (draft is :letter(_, _))
+  }
+
+  claim if succeeds { takes_ids_from_sources(result, store) }
   claim if succeeds {
     every passage in result.passages { inherits(passage, store) }
   }

@@ -35,7 +35,7 @@ pub type Node {
   pub readonly store: Shelf,
   // For each registered device, the records that it hasn't acknowledged. The node's own is empty.
   pub readonly queues: List<Shelf>,
-  next_serial: Size = 0,
+  pub readonly next_serial: Size = 0,
   // These are kept for good, since an old packet can turn up at any time.
   pub readonly forgotten: Set<CandidateId> = Set(),
   pub readonly confirmations: Set<Confirmation> = Set(),
@@ -72,6 +72,7 @@ pub type Node {
   claim every method {
     @id == old @id
       and @queues.size == old @queues.size
+      and @next_serial >= old @next_serial
       and every candidate in old @forgotten { @forgotten.has(candidate) }
       and every confirmation in old @confirmations { @confirmations.has(confirmation) }
   }
@@ -128,6 +129,20 @@ pub fn Node.write(edit self, draft: Draft) -> RecordId {
     @store.records[result].is_scrubbed_from(drafts.compose(old @store, result, draft), @forgotten)
   }
 
+  claim if succeeds {
+    result == RecordId { author: @id, serial: old @next_serial } and @next_serial > result.serial
+  }
+
+  claim if succeeds {
+    drafts.takes_ids_from_sources(@store.records[result], old @store)
+  }
+
+  claim every id, record in @store.records {
+    (succeeds and id == result) or (old @store).records.get(id) == record
+  }
+
+  claim if fails { identical(self, old self) }
+
   record = drafts.compose(@store, RecordId { author: @id, serial: @next_serial }, draft)
   if @store.records.has(record.id) { panic("a device never reuses a serial number") }
   @next_serial += 1
@@ -164,6 +179,10 @@ pub fn Node.sweep(edit self) {
   // A device confirms only for itself.
   claim every confirmation in @confirmations {
     (old @confirmations).has(confirmation) or confirmation.device == @id
+  }
+
+  claim every id, record in @store.records {
+    (old @store).records.get(id) is some(before) and record.matches(before)
   }
 
   if not @awaiting_queue_sweep.is_empty() {

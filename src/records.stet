@@ -60,18 +60,23 @@ pub spec fn Record.preserves(self, original: Record, forgotten: Set<CandidateId>
     }
 }
 
-// Whether two copies are the same, apart from any text that's derived from `forgotten`.
-pub spec fn Record.agrees_with(self, other: Record, forgotten: Set<CandidateId>) -> Bool {
+// Whether two copies are the same, apart from their text.
+pub spec fn Record.matches(self, other: Record) -> Bool {
   @id == other.id
     and @kind == other.kind
     and @passages.size == other.passages.size
     and every position, theirs in other.passages {
       ours = @passages[position]
-      ours.sources == theirs.sources
-        and ours.candidates == theirs.candidates
-        and (ours.text == theirs.text
-          or any candidate in theirs.candidates { forgotten.has(candidate) })
+      ours.sources == theirs.sources and ours.candidates == theirs.candidates
     }
+}
+
+// Whether two copies are the same, apart from any text that's derived from `forgotten`.
+pub spec fn Record.agrees_with(self, other: Record, forgotten: Set<CandidateId>) -> Bool {
+  @matches(other) and every position, theirs in other.passages {
+    @passages[position].text == theirs.text
+      or any candidate in theirs.candidates { forgotten.has(candidate) }
+  }
 }
 
 // An erased passage keeps its place and its opaque ids, so that the entries after it don't move up,
