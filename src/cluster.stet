@@ -1,7 +1,7 @@
 // All the devices, and every packet that they've ever sent. It has no say in what happens when, so
 // its claims hold for any delay, loss, replay or crash that a caller can come up with.
 import ./drafts { Draft }
-import ./lineage { has_derived_text, is_known }
+import ./lineage { has_derived_text, is_true_copy }
 import ./node { Confirmation, Message, Node, Status }
 import ./records { CandidateId, DeviceId, Record, RecordId }
 import ./shelf { Shelf }
@@ -45,19 +45,11 @@ pub type Cluster {
     record.id.author < @nodes.size and record.id.serial < @nodes[record.id.author].next_serial
   }
 
-  // Every copy, stored, queued or sent, carries the ids of just those that it's derived from.
-  claim every node in @nodes {
-    every _, record in node.store.records { is_known(record, @history) }
-  }
-
-  claim every node in @nodes {
-    every queue in node.queues {
-      every _, record in queue.records { is_known(record, @history) }
-    }
-  }
-
+  // Every copy, stored, queued or sent, carries the ids of just those that it's derived from, and
+  // has its text unless one of them asked to be forgotten.
+  claim every node in @nodes { holds_true_copies(node, @history, @requests) }
   claim every packet in @packets {
-    if packet.message is :record(record) { is_known(record, @history) }
+    if packet.message is :record(record) { is_true_copy(record, @history, @requests) }
   }
 
   // A device that has confirmed holds nothing derived from the candidate, however many steps away.
@@ -112,6 +104,13 @@ spec fn is_truthful(nodes: [Node], message: Message) -> Bool {
   }
 }
 
+spec fn holds_true_copies(node: Node, history: [Record], requests: [CandidateId]) -> Bool {
+  is_store_true = every _, record in node.store.records { is_true_copy(record, history, requests) }
+  is_store_true and every queue in node.queues {
+    every _, record in queue.records { is_true_copy(record, history, requests) }
+  }
+}
+
 // Whether the device has no text that's derived from the candidate, stored or queued.
 spec fn is_clean(node: Node, candidate: CandidateId, history: [Record]) -> Bool {
   is_store_clean = every _, record in node.store.records {
@@ -121,6 +120,19 @@ spec fn is_clean(node: Node, candidate: CandidateId, history: [Record]) -> Bool 
   is_store_clean and every queue in node.queues {
     every _, record in queue.records { not has_derived_text(record, candidate, history) }
   }
+}
+
+proof fn clean_by_ids(
+  node: Node,
+  candidate: CandidateId,
+  history: [Record],
+  requests: [CandidateId],
+) {
+  about is_clean(node, candidate, history), holds_true_copies(node, history, requests)
+
+  require holds_true_copies(node, history, requests) and not node.reveals(candidate)
+
+  claim is_clean(node, candidate, history)
 }
 
 spec fn adds_nothing_derived(
@@ -173,23 +185,21 @@ pub fn Cluster.write(edit self, device: DeviceId, draft: Draft) -> RecordId {
       )
   }
 
-  spec history = @history
-  spec nodes = @nodes
+  spec before = @nodes
   id = @nodes[device].write(draft)
-  spec record = @nodes[device].store.records[id]
-  proof lineage.new_record_is_known(record, history, nodes[device].store)
-  prove every earlier: Record {
-    if is_known(earlier, history) { is_known(earlier, history + [record]) }
-  } by {
-    lineage.old_record_stays_known(earlier, history, record)
-  }
-
-  prove every _, stored in @nodes[device].store.records { is_known(stored, history + [record]) }
-  prove every queue in @nodes[device].queues {
-    every _, queued in queue.records { is_known(queued, history + [record]) }
-  }
-
-  @history = proof_only(history + [record])
+  spec author = @nodes[device]
+  spec record = author.store.records[id]
+  proof lineage.old_copies_stay_true(@history, record, @requests)
+  proof lineage.new_record_is_true(
+    record,
+    before[device].store,
+    author.forgotten,
+    @history,
+    @requests,
+  )
+  @history = proof_only(@history + [record])
+  prove every _, stored in author.store.records { is_true_copy(stored, @history, @requests) }
+  prove holds_true_copies(author, @history, @requests)
   id
 }
 
@@ -199,11 +209,8 @@ pub fn Cluster.forget(edit self, device: DeviceId, candidate: CandidateId) {
 }
 
 pub fn Cluster.sweep(edit self, device: DeviceId) {
-  spec before = @nodes
   @nodes[device].sweep()
-  prove every id, record in @nodes[device].store.records { is_known(record, @history) } by {
-    lineage.copy_is_known(record, before[device].store.records[id], @history)
-  }
+  prove holds_true_copies(@nodes[device], @history, @requests)
 }
 
 pub fn Cluster.restart(edit self, device: DeviceId) { @nodes[device].restart() }
@@ -222,7 +229,10 @@ pub fn Cluster.send(edit self, from: DeviceId, to: DeviceId) -> List<PacketId> {
 // any.
 pub fn Cluster.deliver(edit self, id: PacketId) -> PacketId? {
   packet = @packets.key_at(id)
-  message = try @nodes[packet.to].receive(packet.from, packet.message)
+  answer = @nodes[packet.to].receive(packet.from, packet.message)
+  prove holds_true_copies(@nodes[packet.to], @history, @requests)
+
+  message = try answer
   remember(edit @packets, Packet { from: packet.to, to: packet.from, message })
 }
 

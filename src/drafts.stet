@@ -64,6 +64,21 @@ pub spec fn takes_ids_from_sources(record: Record, store: Shelf) -> Bool {
   }
 }
 
+// Whether each passage has text, unless it's derived from `forgotten` or has an erased source.
+pub spec fn lacks_text_for_a_reason(
+  record: Record,
+  store: Shelf,
+  forgotten: Set<CandidateId>,
+) -> Bool {
+  every passage in record.passages {
+    passage.text is not none
+      or (any candidate in passage.candidates { forgotten.has(candidate) })
+      or (record.kind != :letter and any source in passage.sources {
+        store.passage(source) is some(parent) and parent.text is none
+      })
+  }
+}
+
 spec fn Citation.covers(self, source: Source, store: Shelf) -> Bool {
   record = store.records.get(@record) else return false
   passage = record.passages.get(source.position) else return false

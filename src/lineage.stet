@@ -1,7 +1,6 @@
 // What "derived from a candidate" means, for proofs. It follows sources back to the letters,
 // through a history of all that was ever written, oldest first. No device has such a history: each
-// judges a passage by the ids that it carries, and the lemma here shows that this comes to the same
-// thing.
+// judges a passage by the ids that it carries, and the lemmas here show that this is the same.
 import ./drafts
 import ./records { CandidateId, Record, Source }
 import ./shelf { Shelf }
@@ -19,6 +18,8 @@ pub spec fn is_derived(history: [Record], source: Source, candidate: CandidateId
 
 // Whether there's still something to read in this copy that's derived from the candidate.
 pub spec fn has_derived_text(record: Record, candidate: CandidateId, history: [Record]) -> Bool {
+  opaque
+
   any position, passage in record.passages {
     passage.text is not none
       and is_derived(history, Source { record: record.id, position }, candidate)
@@ -26,7 +27,7 @@ pub spec fn has_derived_text(record: Record, candidate: CandidateId, history: [R
 }
 
 // Whether each passage carries the ids of just those candidates that it's derived from.
-pub spec fn carries_its_origins(record: Record, history: [Record]) -> Bool {
+spec fn carries_its_origins(record: Record, history: [Record]) -> Bool {
   every position, passage in record.passages {
     every candidate: CandidateId {
       passage.candidates.has(candidate)
@@ -35,36 +36,108 @@ pub spec fn carries_its_origins(record: Record, history: [Record]) -> Bool {
   }
 }
 
-// Whether this is a record from the history, with its sources and its ids as they were written.
-pub spec fn is_known(record: Record, history: [Record]) -> Bool {
-  carries_its_origins(record, history) and any original in history { record.matches(original) }
+// Whether this is a record from the history, and each passage still has the text that it was
+// written with, unless it's derived from someone who asked to be forgotten.
+spec fn is_intact(record: Record, history: [Record], requests: [CandidateId]) -> Bool {
+  any original in history {
+    record.matches(original) and every position, passage in record.passages {
+      (passage.text is not none and passage.text == original.passages[position].text)
+        or any candidate in requests {
+          is_derived(history, Source { record: record.id, position }, candidate)
+        }
+    }
+  }
 }
 
-// So a device that goes by the ids erases what's derived from the candidate, and only that.
-pub proof fn ids_show_what_is_derived(record: Record, candidate: CandidateId, history: [Record]) {
-  about has_derived_text(record, candidate, history)
+pub spec fn is_true_copy(record: Record, history: [Record], requests: [CandidateId]) -> Bool {
+  opaque
 
-  require is_known(record, history)
+  carries_its_origins(record, history) and is_intact(record, history, requests)
+}
+
+// A device that goes by the ids finds all that's derived from the candidate, and nothing else.
+pub proof fn ids_show_what_is_derived(
+  record: Record,
+  candidate: CandidateId,
+  history: [Record],
+  requests: [CandidateId],
+) {
+  about has_derived_text(record, candidate, history), is_true_copy(record, history, requests)
+
+  require is_true_copy(record, history, requests)
 
   claim has_derived_text(record, candidate, history) == record.reveals(candidate)
 }
 
-pub proof fn copy_is_known(record: Record, other: Record, history: [Record]) {
-  require is_known(other, history) and record.matches(other)
+// Scrubbing takes nothing from those who didn't ask.
+pub proof fn scrubbed_copy_is_true(
+  record: Record,
+  other: Record,
+  forgotten: Set<CandidateId>,
+  history: [Record],
+  requests: [CandidateId],
+) {
+  about record.agrees_with(other, forgotten), is_true_copy(other, history, requests)
 
-  claim is_known(record, history)
+  require is_true_copy(other, history, requests) and record.agrees_with(other, forgotten)
+  require every candidate in forgotten { requests.has(candidate) }
+
+  claim is_true_copy(record, history, requests)
 }
 
-pub proof fn old_record_stays_known(record: Record, history: [Record], newest: Record) {
-  require is_known(record, history)
+// Writing a record doesn't change what any earlier one is derived from.
+pub proof fn old_copies_stay_true(history: [Record], newest: Record, requests: [CandidateId]) {
   require every earlier in history { earlier.id != newest.id }
 
-  claim is_known(record, history + [newest])
+  claim every record: Record {
+    if is_true_copy(record, history, requests) {
+      is_true_copy(record, history + [newest], requests)
+    }
+  }
 }
 
-pub proof fn new_record_is_known(record: Record, history: [Record], store: Shelf) {
-  require every _, stored in store.records { is_known(stored, history) }
+// This is the step of the induction: what holds of a record's sources holds of the record.
+pub proof fn new_record_is_true(
+  record: Record,
+  store: Shelf,
+  forgotten: Set<CandidateId>,
+  history: [Record],
+  requests: [CandidateId],
+) {
+  require every _, stored in store.records { is_true_copy(stored, history, requests) }
+  require drafts.takes_ids_from_sources(record, store)
+  require drafts.lacks_text_for_a_reason(record, store, forgotten)
+  require every candidate in forgotten { requests.has(candidate) }
+
+  claim is_true_copy(record, history + [record], requests)
+
+  prove every _, stored in store.records {
+    carries_its_origins(stored, history) and is_intact(stored, history, requests)
+  }
+
+  origins_are_passed_on(record, store, history)
+  prove every _, stored in store.records { is_erased_on_request(stored, requests) }
+  prove is_erased_on_request(record, requests)
+}
+
+proof fn origins_are_passed_on(record: Record, store: Shelf, history: [Record]) {
+  require every _, stored in store.records { carries_its_origins(stored, history) }
   require drafts.takes_ids_from_sources(record, store)
 
-  claim is_known(record, history + [record])
+  claim carries_its_origins(record, history + [record])
+
+  prove every source: Source {
+    if store.passage(source) is some(parent) {
+      every candidate: CandidateId {
+        parent.candidates.has(candidate) == is_derived(history, source, candidate)
+      }
+    }
+  }
+}
+
+// Whether each passage that has no text carries the id of someone who asked.
+spec fn is_erased_on_request(record: Record, requests: [CandidateId]) -> Bool {
+  every passage in record.passages {
+    passage.text is not none or any candidate in passage.candidates { requests.has(candidate) }
+  }
 }

@@ -135,6 +135,7 @@ pub fn Node.write(edit self, draft: Draft) -> RecordId {
 
   claim if succeeds {
     drafts.takes_ids_from_sources(@store.records[result], old @store)
+      and drafts.lacks_text_for_a_reason(@store.records[result], old @store, @forgotten)
   }
 
   claim every id, record in @store.records {
@@ -182,7 +183,7 @@ pub fn Node.sweep(edit self) {
   }
 
   claim every id, record in @store.records {
-    (old @store).records.get(id) is some(before) and record.matches(before)
+    (old @store).records.get(id) is some(before) and record.agrees_with(before, @forgotten)
   }
 
   if not @awaiting_queue_sweep.is_empty() {
@@ -299,6 +300,11 @@ pub fn Node.receive(edit self, sender: DeviceId, message: Message) -> Message? {
   // A late record loses the text that's derived from a forgotten candidate, and no other.
   claim if message is :record(record) and not (old @store).records.has(record.id) {
     @store.records[record.id].is_scrubbed_from(record, @forgotten)
+  }
+
+  claim every id, record in @store.records {
+    (old @store).records.get(id) == record
+      or (message is :record(sent) and record.agrees_with(sent, @forgotten))
   }
 
   claim if result is some(answer) { @stands_behind(answer) and answer is not :record(_) }
