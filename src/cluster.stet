@@ -84,6 +84,21 @@ pub type Cluster {
     }
   }
 
+  // No record is lost: it stays in its author's queue for a device until that device has stored it.
+  claim every record in @history {
+    every device, node in @nodes {
+      node.store.records.has(record.id)
+        or (device != record.id.author
+          and @nodes[record.id.author].queues[device].records.has(record.id))
+    }
+  }
+
+  claim every packet in @packets {
+    if packet.message is :record_stored(id) {
+      @nodes.get(packet.from) is some(sender) and sender.store.records.has(id)
+    }
+  }
+
   // The history is never rewritten.
   claim every method { (old @history).is_prefix_of(@history) }
 

@@ -104,6 +104,13 @@ pub type Node {
     }
   }
 
+  // Only an acknowledgment takes a record out of a queue.
+  claim every method except [receive] {
+    every peer, before in old @queues {
+      every id, _ in before.records { @queues[peer].records.has(id) }
+    }
+  }
+
 pub spec fn Node.reveals(self, candidate: CandidateId) -> Bool {
   @store.reveals(candidate) or any queue in @queues { queue.reveals(candidate) }
 }
@@ -140,6 +147,10 @@ pub fn Node.write(edit self, draft: Draft) -> RecordId {
 
   claim every id, record in @store.records {
     (succeeds and id == result) or (old @store).records.get(id) == record
+  }
+
+  claim if succeeds {
+    every peer, queue in @queues { peer == @id or queue.records.has(result) }
   }
 
   claim if fails { identical(self, old self) }
@@ -266,7 +277,7 @@ pub fn Node.messages_for(self, peer: DeviceId) -> List<Message> {
     if message is :record(record) { has_copy_of(@store, record, @forgotten) }
   }
 
-  claim every message in result { @stands_behind(message) }
+  claim every message in result { @stands_behind(message) and message is not :record_stored(_) }
 
   markers = @untold[peer].map(candidate => Message.marker(@marker_for(candidate)))
 
@@ -305,6 +316,13 @@ pub fn Node.receive(edit self, sender: DeviceId, message: Message) -> Message? {
   claim every id, record in @store.records {
     (old @store).records.get(id) == record
       or (message is :record(sent) and record.agrees_with(sent, @forgotten))
+  }
+
+  claim if result is some(:record_stored(id)) { @store.records.has(id) }
+  claim every peer, before in old @queues {
+    every id, _ in before.records {
+      @queues[peer].records.has(id) or (peer == sender and message == :record_stored(id))
+    }
   }
 
   claim if result is some(answer) { @stands_behind(answer) and answer is not :record(_) }
