@@ -93,14 +93,32 @@ pub type Cluster {
     }
   }
 
+  // No news is lost: a device keeps telling a peer of an erasure until the peer knows as much.
+  claim every node in @nodes {
+    every peer, other in @nodes {
+      every candidate in node.forgotten {
+        if node.has_told(peer, candidate) { knows_as_much(other, node, candidate) }
+      }
+    }
+  }
+
+  // No request is lost, and no packet says more than its sender has on its disk.
+  claim every candidate in @requests {
+    any node in @nodes { node.forgotten.has(candidate) }
+  }
+  claim every packet in @packets {
+    @nodes.get(packet.from) is some(sender) and sender.stands_behind(packet.message)
+  }
+
   claim every packet in @packets {
     if packet.message is :record_stored(id) {
       @nodes.get(packet.from) is some(sender) and sender.store.records.has(id)
     }
   }
 
-  // The history is never rewritten.
-  claim every method { (old @history).is_prefix_of(@history) }
+  // Only writing adds to the history, and only asking adds to the requests.
+  claim every method except [write] { @history == old @history }
+  claim every method except [forget] { @requests == old @requests }
 
   // A confirmation stays given, so an erasure that's complete stays complete.
   claim every method {
@@ -116,6 +134,12 @@ spec fn was_given(nodes: [Node], confirmation: Confirmation) -> Bool {
 spec fn is_truthful(nodes: [Node], message: Message) -> Bool {
   every confirmation: Confirmation {
     if message.reports(confirmation) { was_given(nodes, confirmation) }
+  }
+}
+
+spec fn knows_as_much(node: Node, other: Node, candidate: CandidateId) -> Bool {
+  node.forgotten.has(candidate) and every confirmation in other.confirmations {
+    confirmation.candidate != candidate or node.confirmations.has(confirmation)
   }
 }
 
@@ -188,6 +212,41 @@ pub fn Cluster.status(self, device: DeviceId, candidate: CandidateId) -> Status 
   @nodes[device].status(candidate)
 }
 
+// Whether no device has anything left to sweep or to send.
+pub spec fn Cluster.is_idle(self) -> Bool {
+  every device, node in @nodes {
+    not node.is_sweeping()
+      and every peer in 0..@nodes.size { peer == device or not node.has_messages_for(peer) }
+  }
+}
+
+// Whether every device has every record, and knows that every request is confirmed by them all.
+pub spec fn Cluster.is_finished(self) -> Bool {
+  every node in @nodes {
+    has_every_record = every record in @history { node.store.records.has(record.id) }
+    has_every_record and every candidate in @requests {
+      every device in 0..@nodes.size { node.confirmations.has(Confirmation { candidate, device }) }
+    }
+  }
+}
+
+// The devices never fall silent with a record or an erasure still owed.
+pub proof fn idle_means_finished(cluster: Cluster) {
+  require cluster.is_idle()
+
+  claim cluster.is_finished()
+
+  prove every candidate in cluster.requests {
+    every node in cluster.nodes { node.forgotten.has(candidate) }
+  }
+
+  prove every candidate in cluster.requests {
+    every device, node in cluster.nodes {
+      node.confirmations.has(Confirmation { candidate, device })
+    }
+  }
+}
+
 pub fn Cluster.write(edit self, device: DeviceId, draft: Draft) -> RecordId {
   // The history gets the record as it was drafted, but for what its author has to forget.
   claim if succeeds {
@@ -199,6 +258,8 @@ pub fn Cluster.write(edit self, device: DeviceId, draft: Draft) -> RecordId {
         author.forgotten,
       )
   }
+
+  claim if fails { @history == old @history }
 
   spec before = @nodes
   id = @nodes[device].write(draft)
@@ -219,6 +280,8 @@ pub fn Cluster.write(edit self, device: DeviceId, draft: Draft) -> RecordId {
 }
 
 pub fn Cluster.forget(edit self, device: DeviceId, candidate: CandidateId) {
+  claim @requests == old @requests + [candidate] and @nodes[device].forgotten.has(candidate)
+
   @requests = proof_only(@requests + [candidate])
   @nodes[device].forget(candidate)
 }

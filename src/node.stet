@@ -46,7 +46,7 @@ pub type Node {
   // For each registered device, the erasures about which it may know less than this one does.
   untold: List<Set<CandidateId>>,
 }
-  claim @id < @queues.size
+  claim @id < @queues.size and @untold.size == @queues.size
   claim every candidates in @untold {
     every candidate in candidates { @forgotten.has(candidate) }
   }
@@ -54,6 +54,13 @@ pub type Node {
   claim every candidate in @awaiting_store_sweep { @forgotten.has(candidate) }
   claim every candidate in @awaiting_queue_sweep {
     @forgotten.has(candidate) and not @store.reveals(candidate)
+  }
+
+  // No erasure is dropped before it's confirmed, even by a crash.
+  claim every candidate in @forgotten {
+    @confirmations.has(Confirmation { candidate, device: @id })
+      or @awaiting_store_sweep.has(candidate)
+      or @awaiting_queue_sweep.has(candidate)
   }
 
   // A device that has confirmed an erasure holds nothing that's derived from the candidate.
@@ -110,6 +117,36 @@ pub type Node {
       every id, _ in before.records { @queues[peer].records.has(id) }
     }
   }
+
+  // Every peer is to be told of a new marker or confirmation.
+  claim every method except [receive, learn] {
+    every peer in 0..@queues.size {
+      every candidate in @forgotten {
+        if @has_told(peer, candidate) { @has_no_news(old self, peer, candidate) }
+      }
+    }
+  }
+
+// Whether the device has the marker, and has nothing more to tell the peer about it.
+pub spec fn Node.has_told(self, peer: Int, candidate: CandidateId) -> Bool {
+  @forgotten.has(candidate) and @untold.get(peer) is some(untold) and not untold.has(candidate)
+}
+
+// Whether the peer had been told of the erasure before, and there's no new confirmation of it.
+pub spec fn Node.has_no_news(self, before: Node, peer: Int, candidate: CandidateId) -> Bool {
+  before.has_told(peer, candidate) and every confirmation in @confirmations {
+    confirmation.candidate != candidate or before.confirmations.has(confirmation)
+  }
+}
+
+// Whether the message shows that its sender knows all that this device does of the erasure.
+pub spec fn Node.is_covered_by(self, message: Message, candidate: CandidateId) -> Bool {
+  message.marks(candidate) and every confirmation in @confirmations {
+    if confirmation.candidate == candidate and confirmation.device < @queues.size {
+      message.reports(confirmation)
+    }
+  }
+}
 
 pub spec fn Node.reveals(self, candidate: CandidateId) -> Bool {
   @store.reveals(candidate) or any queue in @queues { queue.reveals(candidate) }
@@ -178,7 +215,29 @@ pub fn Node.forget(edit self, candidate: CandidateId) {
 }
 
 fn tell_everyone(edit untold: List<Set<CandidateId>>, candidate: CandidateId) {
+  claim untold.size == old untold.size
+  claim every peer, candidates in untold {
+    every other: CandidateId {
+      candidates.has(other) == (other == candidate or (old untold)[peer].has(other))
+    }
+  }
+
   for edit candidates in untold { candidates.add(candidate) }
+}
+
+// Whether all that was untold still is, and so is each erasure that has a new confirmation.
+spec fn is_news_untold(
+  untold: [Set<CandidateId>],
+  confirmations: Set<Confirmation>,
+  old_untold: [Set<CandidateId>],
+  old_confirmations: Set<Confirmation>,
+) -> Bool {
+  untold.size == old_untold.size and every peer, candidates in untold {
+    (every candidate in old_untold[peer] { candidates.has(candidate) })
+      and every confirmation in confirmations {
+        old_confirmations.has(confirmation) or candidates.has(confirmation.candidate)
+      }
+  }
 }
 
 pub fn Node.is_sweeping(self) -> Bool {
@@ -206,6 +265,13 @@ pub fn Node.sweep(edit self) {
     }
 
     for candidate in @awaiting_queue_sweep {
+      invariant every done in @awaiting_queue_sweep {
+        _rest.has(done) or @confirmations.has(Confirmation { candidate: done, device: @id })
+      }
+
+      invariant @untold.size == old @untold.size
+      invariant is_news_untold(@untold, @confirmations, old @untold, old @confirmations)
+
       @confirmations.add(Confirmation { candidate, device: @id })
       tell_everyone(edit @untold, candidate)
     }
@@ -229,8 +295,8 @@ pub fn Node.restart(edit self) {
 
   claim every candidates in @untold { identical(candidates, @forgotten) }
 
-  @awaiting_queue_sweep.clear()
   @awaiting_store_sweep = @forgotten.filter(candidate => not @knows_confirmed(candidate, @id))
+  @awaiting_queue_sweep.clear()
   for edit candidates in @untold { candidates = copy @forgotten }
 }
 
@@ -256,6 +322,12 @@ pub fn Node.status(self, candidate: CandidateId) -> Status {
 fn Node.devices(self) -> List<DeviceId> { List.filled_by(@queues.size, device => device) }
 
 fn Node.marker_for(self, candidate: CandidateId) -> Marker {
+  claim result.candidate == candidate
+  claim every device: DeviceId {
+    result.confirmed_by.has(device)
+      == (device < @queues.size and @knows_confirmed(candidate, device))
+  }
+
   confirmed_by = @devices().filter(device => @knows_confirmed(candidate, device))
   Marker { candidate, confirmed_by }
 }
@@ -325,6 +397,16 @@ pub fn Node.receive(edit self, sender: DeviceId, message: Message) -> Message? {
     }
   }
 
+  // It only stops telling a peer of an erasure once that peer has shown that it knows as much.
+  claim every peer in 0..@queues.size {
+    every candidate in @forgotten {
+      if @has_told(peer, candidate) {
+        @has_no_news(old self, peer, candidate)
+          or (peer == sender and @is_covered_by(message, candidate))
+      }
+    }
+  }
+
   claim if result is some(answer) { @stands_behind(answer) and answer is not :record(_) }
 
   match message {
@@ -349,9 +431,21 @@ pub fn Node.receive(edit self, sender: DeviceId, message: Message) -> Message? {
 
 // Markers and confirmations are passed on, so they get through even if their first sender is gone.
 fn Node.learn(edit self, sender: DeviceId, marker: Marker) {
+  claim every peer in 0..@queues.size {
+    every candidate in @forgotten {
+      if @has_told(peer, candidate) {
+        @has_no_news(old self, peer, candidate)
+          or (peer == sender and @is_covered_by(:marker(marker), candidate))
+      }
+    }
+  }
+
   candidate = marker.candidate
   @forget(candidate)
+  spec before = self
   for device in marker.confirmed_by {
+    invariant is_news_untold(@untold, @confirmations, before.untold, before.confirmations)
+
     // Only its own sweep can tell a device that it's clean.
     if device != @id and @confirmations.add(Confirmation { candidate, device }) {
       tell_everyone(edit @untold, candidate)

@@ -36,6 +36,7 @@ pub type Simulator {
   flights: Heap<Flight> = Heap(),
   tally: Tally = Tally {},
 }
+  claim @conditions.size == @cluster.nodes.size
 
 pub fn Simulator.new(device_count: Size, take rng: random.Rng) -> Simulator {
   conditions = List.filled(device_count, Condition {})
@@ -75,8 +76,13 @@ pub fn Simulator.run(edit self, ticks: Size) -> Tally {
 // Runs with no new faults until no device has anything left to do, short of reaching one that's
 // offline or crashed. A packet that was already delayed for longer stays on its way.
 pub fn Simulator.settle(edit self) -> Tally {
+  // If every device can be reached, it doesn't stop until every erasure is complete on every
+  // device, and every record has arrived. That it does stop is only tested.
+  claim if @can_reach_all() { @cluster.is_finished() }
+
   faults = replace(edit @faults, Faults {})
   while @has_work() { @tick() }
+  prove if @can_reach_all() { @cluster.is_finished() } by { cluster.idle_means_finished(@cluster) }
   @faults = faults
   @take_tally()
 }
@@ -100,7 +106,13 @@ fn Simulator.can_send(self, from: DeviceId, to: DeviceId) -> Bool {
   from != to and @is_reachable(from) and @is_reachable(to)
 }
 
+spec fn Simulator.can_reach_all(self) -> Bool {
+  every condition in @conditions { condition.is_online and condition.is_running }
+}
+
 fn Simulator.has_work(self) -> Bool {
+  claim if @can_reach_all() and not result { @cluster.is_idle() }
+
   for device, node in @cluster.nodes {
     if @conditions[device].is_running and node.is_sweeping() { return true }
     for peer in 0..@conditions.size {
