@@ -7,6 +7,13 @@ import ./shelf { Shelf }
 // All that an erasure puts on the network. It has no room for anything but opaque ids.
 pub data Marker { candidate: CandidateId, confirmed_by: List<DeviceId> }
 
+// This can't be proved of a marker that has any other field.
+pub proof fn marker_holds_only_ids(a: Marker, b: Marker) {
+  require a.candidate == b.candidate and a.confirmed_by == b.confirmed_by
+
+  claim a == b
+}
+
 pub type Message = record(Record) | record_stored(RecordId) | marker(Marker) | marker_stored(Marker)
 
 pub data Confirmation { candidate: CandidateId, device: DeviceId }

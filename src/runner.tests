@@ -1,5 +1,6 @@
 // Plays random scripts, so that the ids are those that the command gives out, and compares what it
 // prints with a model. The model has no ids, and knows people and records by their names.
+import ./cluster { Cluster, Packet }
 
 const devices: List<Text> = ["office", "ana", "ben"]
 const people: List<Text> = ["ada", "bob"]
@@ -146,4 +147,43 @@ test "however often people apply and ask, each request erases what came before i
   }
 
   story.check_ending()
+}
+
+// Plays one story, in which a candidate with this name and these words asks to be forgotten.
+fn after_forgetting(seed: u64, name: Str, words: Str) -> Cluster {
+  var story = Story(seed)
+  plot = """
+    apply office cv {name} '{words}'
+    apply office other-cv bob Hello
+    reply office invite cv 'Dear {name}'
+    shortlist office final other-cv Solid invite '{words}'
+    settle
+    offline ben
+    forget ana {name}
+    run 5
+    note ben late final#2 'Call {name}'
+    online ben
+    run 10
+    settle
+    replay
+    """
+
+  for line in plot.lines() { _ = story.play(line) }
+  story.runner.simulator.cluster
+}
+
+// This compares whole devices and packets, so it also covers any field that's added later.
+test "no marker, and no device after an erasure, depends on who it was or what they wrote" {
+  seed = u64(each(1..=10))
+  first = after_forgetting(seed, "ada", "I write compilers")
+  second = after_forgetting(seed, "wilhelmina", "Hire me")
+  expect first.nodes == second.nodes
+
+  markers = packets_without_records(first)
+  expect markers == packets_without_records(second)
+  expect markers.any(packet => packet.message is :marker(_))
+}
+
+fn packets_without_records(cluster: Cluster) -> List<Packet> {
+  cluster.packets.keys().filter(packet => packet.message is not :record(_))
 }
