@@ -168,6 +168,53 @@ test "a report names what was erased, and who is outstanding" with scenarios {
     """)
 }
 
+test "a report has only what its own device has heard" with scenarios {
+  script = """
+    devices a b c d e
+    apply a cv ada Hello
+    settle
+    offline e
+    forget e ada
+    forget a ada
+    settle
+    report a
+    report e
+    """
+
+  expect_output(script, """
+    a knows of 1 erasure
+      marker {first_id} (ada): incomplete, waiting for e
+        erased letter cv
+    e knows of 1 erasure
+      marker {first_id} (ada): incomplete, waiting for a, b, c, d
+        erased letter cv
+    """)
+}
+
+test "a reply quotes every line of each source, and goes with any of them" with scenarios {
+  script = """
+    devices a
+    apply a ada-cv ada $'One\\nTwo'
+    apply a bob-cv bob Three
+    reply a both ada-cv,bob-cv Four
+    show a
+    forget a bob
+    settle
+    show a
+    """
+
+  expect_output(script, """
+    a holds 3 records
+      letter ada-cv: "One / Two"
+      letter bob-cv: "Three"
+      reply both from ada-cv,bob-cv: "> One / > Two / > Three / Four"
+    a holds 3 records
+      letter ada-cv: "One / Two"
+      letter bob-cv: [erased]
+      reply both from ada-cv,bob-cv: [erased]
+    """)
+}
+
 test "a note on several candidates is listed under each one who asked" with scenarios {
   script = """
     devices office
@@ -327,5 +374,38 @@ test "the same seed gives the same run" with scenarios {
   with_tool(() => {
     input = ada_story.utf8_lossy()
     expect run_command("--seed 7", input: input) == run_command("--seed 7", input: input)
+  })
+}
+
+test "a script's faults reach the network, until it turns them off" with scenarios {
+  script = """
+    devices a b
+    apply a cv ada Hello
+    faults loss 100
+    run 6
+    faults crash 100
+    run 2
+    faults replay 100
+    offline a
+    run 1
+    faults
+    run 1
+    show b
+    """
+
+  expect_output(script, """
+    ran 6 ticks: 2 packets sent, 2 lost, 0 replayed, 0 crashes
+    ran 2 ticks: 0 packets sent, 0 lost, 0 replayed, 4 crashes
+    ran 1 tick: 1 packet sent, 0 lost, 1 replayed, 0 crashes
+    ran 1 tick: 0 packets sent, 1 lost, 0 replayed, 0 crashes
+    b holds 1 record
+      letter cv: "Hello"
+    """)
+}
+
+test "another seed gives other faults" with scenarios {
+  input = "devices a b\nfaults crash 50\n" + "run 100\n".repeat(10)
+  with_tool(() => {
+    expect run_command("--seed 7", input: input) != run_command("--seed 8", input: input)
   })
 }

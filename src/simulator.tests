@@ -205,3 +205,17 @@ test "each fault comes as often as it's set to, also after settling" {
   _ = lossy.run(1)
   expect 1300 < lossy.arrivals(1).size < 1500
 }
+
+test "an acknowledgment can be lost, like any other packet" {
+  var simulator = after_sending_once(1, Faults {})
+  simulator.faults = Faults { loss: 100 }
+  expect simulator.run(1) == Tally { ticks: 1, sent: 1, lost: 1 }
+}
+
+test "random crashes don't restart a device that the script has crashed" {
+  var simulator = three_devices()
+  simulator.crash(0)
+  simulator.faults = Faults { crash: 100 }
+  expect simulator.run(5).crashes == 10
+  expect simulator.conditions.map(condition => condition.is_running) == [false, true, true]
+}
