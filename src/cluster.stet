@@ -310,6 +310,13 @@ pub fn Cluster.deliver(edit self, id: PacketId) -> PacketId? {
   answer = @nodes[packet.to].receive(packet.from, packet.message)
   prove holds_true_copies(@nodes[packet.to], @history, @requests)
 
+  // However old the packet is, its sender still knows all that it says.
+  prove every candidate: CandidateId {
+    if @nodes[packet.to].is_covered_by(packet.message, candidate) {
+      knows_as_much(@nodes[packet.from], @nodes[packet.to], candidate)
+    }
+  }
+
   message = try answer
   remember(edit @packets, Packet { from: packet.to, to: packet.from, message })
 }

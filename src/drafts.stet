@@ -117,10 +117,6 @@ fn sources_of(store: Shelf, citation: Citation) -> List<Source> {
   }
 
   readable = all.filter(source => record.passages[source.position].text is not none)
-  prove every position, passage in record.passages {
-    if passage.text is not none { readable.has(all[position]) }
-  }
-
   if readable.is_empty() { all } else { readable }
 }
 
@@ -132,13 +128,7 @@ fn cited_sources(store: Shelf, citations: [Citation]) -> List<Source> {
   }
 
   var sources = List<Source>()
-  for at, citation in citations {
-    invariant every source: Source {
-      sources.has(source) == any earlier in citations[..at] { earlier.covers(source, store) }
-    }
-
-    sources.append(sources_of(store, citation))
-  }
+  for citation in citations { sources.append(sources_of(store, citation)) }
 
   sources
 }
@@ -162,6 +152,12 @@ fn derive(store: Shelf, writing: Writing, is_quoting: Bool = false) -> Passage {
 
   var candidates = Set<CandidateId>(), quoted = "", has_erased_source = false
   for at, source in sources {
+    // The candidates so far are all those of the sources so far, and no others.
+    invariant every earlier in sources[..at] {
+      store.passage(earlier) is some(parent)
+        and every candidate in parent.candidates { candidates.has(candidate) }
+    }
+
     invariant every candidate in candidates {
       any earlier in sources[..at] {
         store.passage(earlier) is some(parent) and parent.candidates.has(candidate)

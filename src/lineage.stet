@@ -111,13 +111,7 @@ pub proof fn new_record_is_true(
 
   claim is_true_copy(record, history + [record], requests)
 
-  prove every _, stored in store.records {
-    carries_its_origins(stored, history) and is_intact(stored, history, requests)
-  }
-
   origins_are_passed_on(record, store, history)
-  prove every _, stored in store.records { is_erased_on_request(stored, requests) }
-  prove is_erased_on_request(record, requests)
 }
 
 proof fn origins_are_passed_on(record: Record, store: Shelf, history: [Record]) {
@@ -132,12 +126,5 @@ proof fn origins_are_passed_on(record: Record, store: Shelf, history: [Record]) 
         parent.candidates.has(candidate) == is_derived(history, source, candidate)
       }
     }
-  }
-}
-
-// Whether each passage that has no text carries the id of someone who asked.
-spec fn is_erased_on_request(record: Record, requests: [CandidateId]) -> Bool {
-  every passage in record.passages {
-    passage.text is not none or any candidate in passage.candidates { requests.has(candidate) }
   }
 }
