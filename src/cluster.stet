@@ -295,6 +295,16 @@ pub fn Cluster.restart(edit self, device: DeviceId) { @nodes[device].restart() }
 
 // Sends all that one device has for another. Nothing arrives until it's passed to `deliver`.
 pub fn Cluster.send(edit self, from: DeviceId, to: DeviceId) -> List<PacketId> {
+  // Even a packet that's sent again has nothing derived from anyone whose marker the sender has.
+  claim every id in result {
+    id < @packets.size
+      and if @packets.key_at(id).message is :record(record) {
+        every candidate in @nodes[from].forgotten {
+          not has_derived_text(record, candidate, @history)
+        }
+      }
+  }
+
   var sent = List<PacketId>()
   for message in @nodes[from].messages_for(to) {
     sent.push(remember(edit @packets, Packet { from, to, message }))
