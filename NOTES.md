@@ -39,6 +39,8 @@
 - A record travels only from its author, while markers and confirmations are passed on by anyone.
 - A report has only what its device knows. It can be complete before the empty slot of a late note
   arrives there to be listed, and two devices can differ for a while.
+- A passage that draws on several candidates is listed in a report under each one whose marker the
+  device has. `show` prints what's on the disk, including text that the sweep hasn't reached yet.
 - A crash comes between writes to the disk, and never tears one. A crashed device can't write, take a
   request or report, but `show` still reads its disk. A random crash lasts one tick.
 - A packet for an offline or crashed device is lost, and is sent again once that device is back.

@@ -63,27 +63,44 @@ Each passage names its sources, and carries the ids of all the candidates behind
 can judge a late one without having seen those sources (src/drafts.stet). A device saves a marker,
 scrubs its store, scrubs its queues and only then confirms, and it passes on the markers and
 confirmations that it hears (src/node.stet). src/cluster.stet joins the devices, and has the claims
-about them all. src/simulator.stet chooses the faults.
+about them all, and src/lineage.stet says what they mean by "derived". src/simulator.stet chooses
+the faults.
 
 ## What's proved, and what's only tested
 These are proved for any number of devices, and any order of delays, losses, replays and crashes.
-"A candidate's text" means a passage that carries their id.
-- An erasure is complete only if every registered device has itself confirmed it. No device then has
-  the candidate's text, stored or queued, and none ever has it again.
+A passage is "derived from a candidate" if its sources lead back, in any number of steps, to a
+letter that was filed under their id.
+- A passage names as its sources all that was cited for it, and nothing else. Every copy of it
+  carries the ids of just those candidates that it's derived from. A shortlist entry has one.
+- An erasure is complete only if every registered device has itself confirmed it. A device that has
+  confirmed holds no text derived from the candidate, stored or queued, and never does again.
 - The devices that are given as outstanding are just those whose confirmation hasn't been heard.
-- A device that has the marker adds none of the candidate's text to its store, and sends none.
-- A passage is written with the ids of all of its sources, and with no text if one of them is
-  erased. A shortlist entry is written with exactly one candidate's id.
-- No device has a marker for someone who didn't ask. A stored passage changes only by losing its
-  text, and only if it carries a marked id. A late record is stored with just those passages
-  scrubbed. So other candidates' entries keep their text and place, and erased text doesn't return.
+- A device that has the marker stores, queues and sends no more text derived from the candidate.
+- Every copy of a passage, stored, queued or sent, keeps its place, and the text that it was written
+  with unless it's derived from someone who asked. No device has a marker for someone who didn't.
+  Text that's erased from a device's store doesn't return there.
+- A record stays in its author's queue for a device until that device has stored it. If every device
+  can be reached and `settle` ends, then each has every record, and knows every erasure is complete.
+- A marker has no field but a candidate's id and devices' ids.
+- The passages that a report finds for a marker are just those in that device's store that have no
+  text and carry that id.
 
-A marker's type has room only for ids. These are only tested, the first three by comparing random
-faulty histories with a model that follows sources back to the letters:
-- that every erasure completes, and every record arrives as it was written, once devices reconnect
-- that a passage names the sources that were cited, and carries no ids but theirs
-- that a fresh application is untouched by the old erasure (its id is 64 random bits)
-- the simulator, reading scripts, giving out ids, and the printed reports
+The proofs begin with ids and drafts, and end before anything is printed. They don't show that
+anything makes progress. These are only tested:
+- that `settle` ends, that devices do send and sweep, and that a fair draft is accepted. Random
+  faulty histories are compared with a model that follows sources back to the letters.
+- that what a reply quotes is its sources' own lines. Only the words after the quotation are proved.
+- that the command gives each person the right id, and a fresh application a new one (64 random
+  bits), so that the old erasure doesn't touch it. Random scripts are compared with a model that
+  knows people only by name.
+- that an id, a marker and a device after an erasure are the same whatever the person's name and
+  words were
+- that the simulator really delays, reorders, loses and replays packets, and that its crashes lose
+  what's in memory
+- reading scripts, and the lines that `report` and `show` print
+
+Two things are checked at run time, and stop the program if they're false: that a device never
+reuses a record's id, and that a cited source is still in its store while a passage is written.
 
 The tests also run 8 devices with 5,000 candidates, which takes about 2 seconds and 125 MB. Nothing
 is saved between runs. NOTES.md has the open questions and the smaller rules.
