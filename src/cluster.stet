@@ -287,8 +287,18 @@ pub fn Cluster.forget(edit self, device: DeviceId, candidate: CandidateId) {
 }
 
 pub fn Cluster.sweep(edit self, device: DeviceId) {
+  spec before = @nodes
   @nodes[device].sweep()
   prove holds_true_copies(@nodes[device], @history, @requests)
+
+  // A peer that counts as told has missed nothing, since a new confirmation makes it untold again.
+  prove every peer, other in before {
+    every candidate in @nodes[device].forgotten {
+      if @nodes[device].has_told(peer, candidate) {
+        knows_as_much(other, @nodes[device], candidate)
+      }
+    }
+  }
 }
 
 pub fn Cluster.restart(edit self, device: DeviceId) { @nodes[device].restart() }
@@ -324,6 +334,15 @@ pub fn Cluster.deliver(edit self, id: PacketId) -> PacketId? {
   prove every candidate: CandidateId {
     if @nodes[packet.to].is_covered_by(packet.message, candidate) {
       knows_as_much(@nodes[packet.from], @nodes[packet.to], candidate)
+    }
+  }
+
+  // So each peer that the receiver counts as told knows as much as it does.
+  prove every peer, other in @nodes {
+    every candidate in @nodes[packet.to].forgotten {
+      if @nodes[packet.to].has_told(peer, candidate) {
+        knows_as_much(other, @nodes[packet.to], candidate)
+      }
     }
   }
 
