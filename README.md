@@ -78,7 +78,7 @@ letter that was filed under their id.
 - A device that has the marker stores, queues and sends no more text derived from the candidate.
 - Every copy of a passage, stored, queued or sent, keeps its place, and the text that it was written
   with unless it's derived from someone who asked. No device has a marker for someone who didn't.
-  Text that's erased from a device's store doesn't return there.
+  Text that's erased from a stored or queued copy doesn't return to it.
 - A record stays in its author's queue for a device until that device has stored it. If every device
   can be reached and `settle` ends, then each has every record, and knows every erasure is complete.
 - A marker has no field but a candidate's id and devices' ids.

@@ -118,6 +118,15 @@ pub type Node {
     }
   }
 
+  // The same goes for a queued copy, for as long as it's queued.
+  claim every method {
+    every peer, queue in old @queues {
+      every id, before in queue.records {
+        if @queues[peer].records.get(id) is some(after) { after.preserves(before, @forgotten) }
+      }
+    }
+  }
+
   // Only an acknowledgment takes a record out of a queue.
   claim every method except [receive] {
     every peer, before in old @queues {
