@@ -337,6 +337,34 @@ test "a second request also covers the first, if that's stuck on a crashed devic
     """)
 }
 
+test "a second request isn't reported complete while its first marker is lost" with scenarios {
+  script = """
+    devices office ben
+    apply office cv ada Old
+    settle
+    forget office ada
+    apply office new-cv ada New
+    forget office ada
+    faults loss 50
+    run 12
+    report ben
+    show ben
+    """
+
+  // With this seed, the first marker is lost each time, and the second gets through.
+  with_tool(() => {
+    expect run_command("--seed 21", input: script).stdout.lines()[1..] == [
+      `ben knows of 1 erasure`,
+      `  marker fa985f2c2e5392bb (ada): incomplete, not yet heard of here`,
+      `  marker 6f82c122789f72eb (ada): complete, confirmed by every device`,
+      `    erased letter new-cv`,
+      `ben holds 2 records`,
+      `  letter cv: "Old"`,
+      `  letter new-cv: [erased]`,
+    ]
+  })
+}
+
 test "an id depends on the seed, and not on the candidate's name" with scenarios {
   name = each("ada", "bob")
   input = "devices a\napply a cv {name} x\nforget a {name}\nreport a\n"
