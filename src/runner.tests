@@ -74,6 +74,11 @@ fn Story.write_from_sources(edit self, verb: Str, device: Str) {
   @entries[name] = Entry { heading: "{verb} {name} from {first},{second}", spells, text }
 }
 
+fn Story.forget(edit self, device: Str, person: Str) {
+  _ = @play("forget {device} {person}")
+  @asked.add(@latest[person])
+}
+
 fn Story.step(edit self) {
   device = @pick(devices)
   person = @pick(people)
@@ -83,10 +88,7 @@ fn Story.step(edit self) {
     5 => _ = @play("online {device}")
     6..=8 => @apply(device, person)
     9 if @latest.has(person) => @write_letter("letter", device, person)
-    10..=11 if @latest.has(person) => {
-      _ = @play("forget {device} {person}")
-      @asked.add(@latest[person])
-    }
+    10..=11 if @latest.has(person) => @forget(device, person)
     12..=13 => @write_from_sources("note", device)
     14..=15 => @write_from_sources("shortlist", device)
     else => {}
@@ -101,6 +103,25 @@ fn Story.check_show(edit self, device: Str) {
   expect shown == copies.flat_map(record => record.passages).map(passage => {
     if passage.text is some(text) { "\"{text}\"" } else { "[erased]" }
   })
+}
+
+// Whether any device has a copy of the spell's text, stored or queued.
+fn Story.can_read(edit self, spell: Spell) -> Bool {
+  shown = Set.of(devices.flat_map(device => @play("show {device}")).map(line => Text(line.trim())))
+  @entries.any((_, entry) => {
+    entry.spells.has(spell) and shown.has("{entry.heading}: \"{entry.text}\"")
+  })
+}
+
+// A request covers all that came before it. So if a report has some erasures for a person, and
+// calls them all complete, then nothing is left of that many spells, counting from the first.
+fn Story.check_report(edit self, device: Str) {
+  report = @play("report {device}")
+  for person in people {
+    statuses = report.filter_map(line => line.cut_text("({person}): ").1)
+    if not statuses.all(status => status.starts_with("complete")) { continue }
+    for number in 0..statuses.size { expect not @can_read(Spell { person, number }) }
+  }
 }
 
 // Each request has a marker, with all that was derived from that spell listed under it.
@@ -144,6 +165,25 @@ test "however often people apply and ask, each request erases what came before i
   for _ in 0..50 {
     story.step()
     for device in devices { story.check_show(device) }
+  }
+
+  story.check_ending()
+}
+
+test "a report never says that someone is forgotten while their words can be read" (seed: u64) {
+  set_time_limit(120s)
+  var story = Story(seed)
+  _ = story.play("faults delay {story.rng.below(6)} loss {story.rng.between(30, 80)} crash 2")
+  for person in people { story.apply(story.pick(devices), person) }
+  for _ in 0..story.rng.between(2, 5) {
+    person = story.pick(people)
+    story.apply(story.pick(devices), person)
+    story.forget(story.pick(devices), person)
+  }
+
+  for _ in 0..15 {
+    _ = story.play("run 3")
+    for device in devices { story.check_report(device) }
   }
 
   story.check_ending()
