@@ -38,7 +38,8 @@
 - A reply quotes its sources' own lines, and not what they quoted. Records are never edited.
 - A record travels only from its author, while markers and confirmations are passed on by anyone.
 - A report has only what its device knows. It can be complete before the empty slot of a late note
-  arrives there to be listed, and two devices can differ for a while.
+  arrives there to be listed, and two devices can differ for a while. But a request's markers travel
+  apart, so a report lists any earlier id of the same person that hasn't reached it as incomplete.
 - A passage that draws on several candidates is listed in a report under each one whose marker the
   device has. `show` prints what's on the disk, including text that the sweep hasn't reached yet.
 - A crash comes between writes to the disk, and never tears one. A crashed device can't write, take a

@@ -61,6 +61,13 @@ pub fn Names.ids_of(self, candidate: Str) -> List<CandidateId> {
 
 pub fn Names.candidate_name(self, id: CandidateId) -> Str { @candidate_names[id] }
 
+// Returns the ids that the same person had before this one, oldest first.
+pub fn Names.earlier_ids(self, id: CandidateId) -> [CandidateId] {
+  ids = @candidate_ids[@candidate_name(id)]
+  position = ids.find(id) else panic("an id is listed under its owner's name")
+  ids[..position]
+}
+
 pub fn Names.add_id(edit self, candidate: Str, id: CandidateId) {
   @candidate_ids.get_or_insert(candidate, []).push(id)
   @candidate_names[id] = candidate

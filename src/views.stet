@@ -11,14 +11,22 @@ pub fn tally_line(tally: Tally) -> Text {
   "{tally.ticks.with_noun("tick")}: {packets}, {tally.replayed.with_commas()} replayed, {crashes}"
 }
 
-// Reports each erasure that the device has heard of. It uses only what that device knows.
+// Reports each erasure that the device has heard of, from what that device knows.
 pub fn report_lines(cluster: Cluster, device: DeviceId, names: Names) -> List<Text> {
   node = cluster.nodes[device]
   count = node.forgotten.size.with_noun("erasure")
   var lines: List<Text> = ["{names.device_name(device)} knows of {count}"]
+  var listed = copy node.forgotten
   for candidate, sources in erased_passages(node) {
-    marker = "marker {u64(candidate).hex(16)} ({names.candidate_name(candidate)})"
-    lines.push("  {marker}: {status_phrase(cluster.status(device, candidate), names)}")
+    // The request also covered the person's earlier ids, whose markers may still be on their way.
+    for earlier in names.earlier_ids(candidate) {
+      if listed.add(earlier) {
+        lines.push("  {marker_label(earlier, names)}: incomplete, not yet heard of here")
+      }
+    }
+
+    status = cluster.status(device, candidate)
+    lines.push("  {marker_label(candidate, names)}: {status_phrase(status, names)}")
     for source in sources {
       record = node.store.records[source.record]
       lines.push("    erased {passage_label(record, source.position, names)}")
@@ -26,6 +34,10 @@ pub fn report_lines(cluster: Cluster, device: DeviceId, names: Names) -> List<Te
   }
 
   lines
+}
+
+fn marker_label(candidate: CandidateId, names: Names) -> Text {
+  "marker {u64(candidate).hex(16)} ({names.candidate_name(candidate)})"
 }
 
 // Whether the node's store has this passage with no text, and it drew on the candidate.
