@@ -215,6 +215,23 @@ test "a reply quotes every line of each source, and goes with any of them" with 
     """)
 }
 
+test "a reply quotes a source's own line that looks like a quotation" with scenarios {
+  script = """
+    devices a
+    apply a cv ada $'I have\\n> 10 years of compilers'
+    reply a offer cv "> 90k is possible"
+    reply a second offer "Or not"
+    show a
+    """
+
+  expect_output(script, """
+    a holds 3 records
+      letter cv: "I have / > 10 years of compilers"
+      reply offer from cv: "> I have / > > 10 years of compilers / > 90k is possible"
+      reply second from offer: "> > 90k is possible / Or not"
+    """)
+}
+
 test "a note on several candidates is listed under each one who asked" with scenarios {
   script = """
     devices office
