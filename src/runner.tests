@@ -1,5 +1,6 @@
 // Plays random scripts, so that the ids are those that the command gives out, and compares what it
 // prints with a model. The model has no ids, and knows people and records by their names.
+import shlex
 import ./cluster { Cluster, Packet }
 
 const devices: List<Text> = ["office", "ana", "ben"]
@@ -187,6 +188,33 @@ test "a report never says that someone is forgotten while their words can be rea
   }
 
   story.check_ending()
+}
+
+// Writes a few lines, out of pieces that a quotation or a shown text might be taken for.
+fn Story.pick_lines(edit self) -> List<Text> {
+  pieces: List<Text> = ["word", ">", "> ", " ", " / ", "#", "'", "\"", "[erased]"]
+  List.filled_by(@rng.below(4), _ => @pick(pieces) + @pick(pieces))
+}
+
+test "a reply quotes all that was written for its sources, whatever that looks like" (seed: u64) {
+  var story = Story(seed), written = Map<Text, List<Text>>()
+  for number in 0..12 {
+    verb = if written.is_empty() { "apply" } else { story.pick(["note", "shortlist", "reply"]) }
+    sources: List<Text> = if verb == "apply" {
+      ["ada"]
+    } else {
+      List.filled_by(story.rng.between(1, 3), _ => story.pick(written.keys()))
+    }
+
+    name = "r{number}"
+    lines = story.pick_lines()
+    _ = story.play(shlex.join([verb, "office", name, sources.join(","), lines.join("\n")]))
+    written[name] = lines
+
+    quoted = if verb == "reply" { sources.flat_map(source => written[source]) } else { [] }
+    expected = quoted.map(line => "> {line}") + lines
+    expect story.play("show office")[number + 1].cut_text(": ").1 == "\"{expected.join(" / ")}\""
+  }
 }
 
 // Plays one story, in which a candidate with this name and these words asks to be forgotten.
