@@ -72,6 +72,7 @@ A passage is "derived from a candidate" if its sources lead back, in any number 
 letter that was filed under their id.
 - A passage names as its sources all that was cited for it, and nothing else. Every copy of it
   carries the ids of just those candidates that it's derived from. A shortlist entry has one.
+- A reply quotes the words that were written for each of its sources, and nothing else.
 - An erasure is complete only if every registered device has itself confirmed it. A device that has
   confirmed holds no text derived from the candidate, stored or queued, and never does again.
 - The devices that are given as outstanding are just those whose confirmation hasn't been heard.
@@ -89,7 +90,6 @@ The proofs begin with ids and drafts, and end before anything is printed. They d
 anything makes progress. These are only tested:
 - that `settle` ends, that devices do send and sweep, and that a fair draft is accepted. Random
   faulty histories are compared with a model that follows sources back to the letters.
-- that what a reply quotes is its sources' own lines. Only the words after the quotation are proved.
 - that the command gives each person the right id, and a fresh application a new one (64 random
   bits), so that the old erasure doesn't touch it. Random scripts are compared with a model that
   knows people only by name.

@@ -1,4 +1,5 @@
 import ./drafts { Citation, Writing }
+import ./records { Body }
 
 const ada = CandidateId(1)
 
@@ -18,7 +19,7 @@ fn Cluster.sync(edit self, devices: [DeviceId]) {
   }
 }
 
-fn Cluster.readable_texts(self) -> List<Text> {
+fn Cluster.readable_texts(self) -> List<Body> {
   @nodes.flat_map(node => ([node.store] + node.queues).flat_map(shelf => {
     shelf.records.values().flat_map(record => record.passages.filter_map(passage => passage.text))
   }))

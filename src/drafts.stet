@@ -1,5 +1,5 @@
 // Turns what a recruiter writes into a record that names its sources.
-import ./records { CandidateId, Kind, Passage, Record, RecordId, Source }
+import ./records { Body, CandidateId, Kind, Passage, Record, RecordId, Source }
 import ./shelf { Shelf }
 
 // Refers to one passage of a record, or to the whole record if there's no position.
@@ -14,8 +14,6 @@ pub type Draft =
   | shortlist(entries: List<Writing>)
 
 pub type Refusal = no_sources | missing_source(Citation) | mixed_entry(position: Size)
-
-const quote_mark = "> "
 
 fn passage_at(store: Shelf, source: Source) -> read Passage? {
   record = try store.records.get(source.record)
@@ -98,6 +96,26 @@ spec fn names_what_was_cited(passage: Passage, writing: Writing, store: Shelf) -
   }
 }
 
+// Whether any text that the passage has is the words that were written for it, and nothing else.
+spec fn says_only(passage: Passage, words: Text) -> Bool {
+  if passage.text is some(text) { text.quotations.is_empty() and text.own_words == words }
+}
+
+// The same, but with a quotation of each source's own words.
+spec fn quotes_and_says(passage: Passage, words: Text, store: Shelf) -> Bool {
+  if passage.text is some(text) {
+    text.own_words == words and are_own_words_of(text.quotations, passage.sources, store)
+  }
+}
+
+spec fn are_own_words_of(quotations: [Text], sources: [Source], store: Shelf) -> Bool {
+  quotations.size == sources.size and every at, source in sources {
+    store.passage(source) is some(parent)
+      and parent.text is some(text)
+      and quotations[at] == text.own_words
+  }
+}
+
 // A whole shortlist stands for the entries that can still be read. Otherwise one erased entry would
 // erase every later note on the others.
 fn sources_of(store: Shelf, citation: Citation) -> List<Source> {
@@ -133,24 +151,17 @@ fn cited_sources(store: Shelf, citations: [Citation]) -> List<Source> {
   sources
 }
 
-// Quotes the source's own lines, and not those that it quoted in turn.
-fn quotation(text: Str) -> Text {
-  own_lines = text.lines().filter(line => not line.starts_with(quote_mark))
-  own_lines.map(line => "{quote_mark}{line}\n").join("")
-}
-
 fn derive(store: Shelf, writing: Writing, is_quoting: Bool = false) -> Passage {
   claim if succeeds { inherits(result, store) and not result.sources.is_empty() }
   claim if succeeds { inherits_only(result, store) }
   claim if succeeds { names_what_was_cited(result, writing, store) }
-  claim if succeeds and result.text is some(text) {
-    if is_quoting { text.ends_with(writing.text) } else { text == writing.text }
-  }
+  claim if succeeds and is_quoting { quotes_and_says(result, writing.text, store) }
+  claim if succeeds and not is_quoting { says_only(result, writing.text) }
 
   sources = cited_sources(store, writing.citations)
   if sources.is_empty() { fail Refusal.no_sources }
 
-  var candidates = Set<CandidateId>(), quoted = "", has_erased_source = false
+  var candidates = Set<CandidateId>(), quotations = List<Text>(), has_erased_source = false
   for at, source in sources {
     // The candidates so far are all those of the sources so far, and no others.
     invariant every earlier in sources[..at] {
@@ -168,16 +179,21 @@ fn derive(store: Shelf, writing: Writing, is_quoting: Bool = false) -> Passage {
       store.passage(earlier) is some(parent) and parent.text is none
     }
 
+    invariant is_quoting or quotations.is_empty()
+    invariant if is_quoting and not has_erased_source {
+      are_own_words_of(quotations, sources[..at], store)
+    }
+
     parent = passage_at(store, source) else panic("a source was checked when it was cited")
     candidates.extend(parent.candidates)
     if parent.text is some(text) {
-      if is_quoting { quoted.add(quotation(text)) }
+      if is_quoting { quotations.push(text.own_words) }
     } else {
       has_erased_source = true
     }
   }
 
-  text: Text? = if has_erased_source { none } else { quoted + writing.text }
+  text: Body? = if has_erased_source { none } else { Body { quotations, own_words: writing.text } }
   Passage { sources, candidates: candidates.keys(), text }
 }
 
@@ -193,7 +209,7 @@ fn derive_entries(store: Shelf, writings: [Writing]) -> List<Passage> {
     result.size == writings.size and every position, entry in result {
       inherits_only(entry, store)
         and names_what_was_cited(entry, writings[position], store)
-        and if entry.text is some(text) { text == writings[position].text }
+        and says_only(entry, writings[position].text)
     }
   }
 
@@ -221,7 +237,7 @@ pub fn compose(store: Shelf, id: RecordId, draft: Draft) -> Record {
   }
 
   claim if succeeds and draft is :letter(from, text) {
-    result.passages == [Passage { sources: [], candidates: [from], text }]
+    result.passages == [Passage { sources: [], candidates: [from], text: Body { own_words: text } }]
   }
 
   claim if succeeds and draft is not :letter(_, _) {
@@ -234,19 +250,19 @@ pub fn compose(store: Shelf, id: RecordId, draft: Draft) -> Record {
   claim if succeeds and draft is :reply(writing) {
     result.passages is [reply]
       and names_what_was_cited(reply, writing, store)
-      and if reply.text is some(text) { text.ends_with(writing.text) }
+      and quotes_and_says(reply, writing.text, store)
   }
 
   claim if succeeds and draft is :note(writing) {
     result.passages is [note]
       and names_what_was_cited(note, writing, store)
-      and if note.text is some(text) { text == writing.text }
+      and says_only(note, writing.text)
   }
 
   claim if succeeds and draft is :shortlist(writings) {
     result.passages.size == writings.size and every position, entry in result.passages {
       names_what_was_cited(entry, writings[position], store)
-        and if entry.text is some(text) { text == writings[position].text }
+        and says_only(entry, writings[position].text)
     }
   }
 
@@ -256,7 +272,8 @@ pub fn compose(store: Shelf, id: RecordId, draft: Draft) -> Record {
 
   match draft {
     :letter(from, text) => {
-      Record { id, kind: :letter, passages: [Passage { sources: [], candidates: [from], text }] }
+      letter = Passage { sources: [], candidates: [from], text: Body { own_words: text } }
+      Record { id, kind: :letter, passages: [letter] }
     }
     :reply(writing) => {
       Record { id, kind: :reply, passages: [derive(store, writing, is_quoting: true)] }

@@ -22,12 +22,14 @@ test "a reply quotes its source, and a note on it is still derived from the cand
   second_reply = write(edit store, :reply(about([reply], "Or Tuesday")))
   note = write(edit store, :note(about([second_reply], "Keen")))
 
-  expect first_passage(store, reply).text == "> I'd like the job\nCome on Monday"
-  expect first_passage(store, second_reply).text == "> Come on Monday\nOr Tuesday"
+  expect first_passage(store, reply).text
+    == Body { quotations: ["I'd like the job"], own_words: "Come on Monday" }
+  expect first_passage(store, second_reply).text
+    == Body { quotations: ["Come on Monday"], own_words: "Or Tuesday" }
   expect first_passage(store, note) == Passage {
     sources: [Source { record: second_reply.record, position: 0 }],
     candidates: [ada],
-    text: "Keen",
+    text: Body { own_words: "Keen" },
   }
 }
 

@@ -3,14 +3,14 @@
 // to the letters, and never looks at the candidates that a passage carries.
 import random
 import ./drafts { Citation, Draft, Writing }
-import ./records { CandidateId, DeviceId, Record, RecordId, Source }
+import ./records { Body, CandidateId, DeviceId, Record, RecordId, Source }
 import ./simulator { Condition, Faults, Simulator }
 
 const device_count = 3
 const people = 3
 
-// A passage as it was written. `own_words` leaves out what a reply quotes.
-data Written { letter_from: CandidateId?, sources: List<Source>, own_words: Text, text: Text }
+// A passage as it was written.
+data Written { letter_from: CandidateId?, sources: List<Source>, text: Body }
 
 type History {
   simulator: Simulator,
@@ -67,9 +67,9 @@ fn History.pick_writing(edit self, device: DeviceId, is_reply: Bool) -> (Writing
     for position in positions { sources.push(Source { record: record.id, position }) }
   }
 
-  quotes = sources.map(source => "> {@written[source.record][source.position].own_words}\n")
-  text = if is_reply { quotes.join("") + own_words } else { own_words }
-  (Writing { citations, text: own_words }, Written { letter_from: none, sources, own_words, text })
+  quotations = sources.map(source => @written[source.record][source.position].text.own_words)
+  text = if is_reply { Body { quotations, own_words } } else { Body { own_words } }
+  (Writing { citations, text: own_words }, Written { letter_from: none, sources, text })
 }
 
 fn History.write(edit self, device: DeviceId, draft: Draft, take passages: List<Written>) {
@@ -80,7 +80,7 @@ fn History.write(edit self, device: DeviceId, draft: Draft, take passages: List<
 
 fn History.write_letter(edit self, device: DeviceId, candidate: CandidateId) {
   text = "letter {@rng.below(1_000_000)}"
-  written = Written { letter_from: candidate, sources: [], own_words: text, text }
+  written = Written { letter_from: candidate, sources: [], text: Body { own_words: text } }
   @write(device, :letter(candidate, text), [written])
 }
 

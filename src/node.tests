@@ -11,7 +11,7 @@ fn send(edit nodes: List<Node>, from: DeviceId, to: DeviceId) {
   }
 }
 
-fn Node.text_of(self, id: RecordId) -> Text? { @store.records[id].passages[0].text }
+fn Node.text_of(self, id: RecordId) -> Text? { @store.records[id].passages[0].text?.own_words }
 
 test "a record stays queued for each peer until that peer acknowledges it" {
   var nodes = three_nodes()
@@ -43,7 +43,7 @@ test "a device confirms only once its store and its queues are both scrubbed" {
   node.forget(ada)
   node.sweep()
   expect node.text_of(letter) is none
-  expect node.queues[1].records[letter].passages[0].text == "Dear firm"
+  expect node.queues[1].records[letter].passages[0].text?.own_words == "Dear firm"
   expect not node.knows_confirmed(ada, 0)
 
   node.sweep()

@@ -12,13 +12,17 @@ pub data RecordId { author: DeviceId, serial: Size }
 // Names one passage of a record.
 pub data Source { record: RecordId, position: Size }
 
+// What a passage says. A reply's quotations, one for each source, are kept apart from its own
+// words, since those can look like a quotation too.
+pub data Body { quotations: List<Text> = [], own_words: Text }
+
 // The unit that's erased or kept. A shortlist has one for each entry, and other records have one.
 pub data Passage {
   sources: List<Source>,
   // Everyone whose correspondence this is derived from, at any distance. It's carried along so that
   // a device can judge a late passage even if it has never seen the sources.
   candidates: List<CandidateId>,
-  text: Text?,  // None once it's erased.
+  text: Body?,  // None once it's erased.
 }
 
 pub type Kind = letter | reply | note | shortlist

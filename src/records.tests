@@ -3,10 +3,11 @@ const bob = CandidateId(2)
 const cyd = CandidateId(3)
 
 fn record_about(kind: Kind, passages: [List<CandidateId>]) -> Record {
+  text = Body { own_words: "words" }
   Record {
     id: RecordId { author: 0, serial: 0 },
     kind,
-    passages: passages.map(candidates => Passage { sources: [], candidates, text: "words" }),
+    passages: passages.map(candidates => Passage { sources: [], candidates, text }),
   }
 }
 

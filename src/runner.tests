@@ -102,7 +102,7 @@ fn Story.check_show(edit self, device: Str) {
   node = @runner.simulator.cluster.nodes[@runner.names.device(device)]
   copies = ([node.store] + node.queues).flat_map(shelf => shelf.records.values())
   expect shown == copies.flat_map(record => record.passages).map(passage => {
-    if passage.text is some(text) { "\"{text}\"" } else { "[erased]" }
+    if passage.text is some(text) { "\"{text.own_words}\"" } else { "[erased]" }
   })
 }
 

@@ -1,14 +1,16 @@
-import ./records { Passage }
+import ./records { Body, Passage }
 
 const ada = CandidateId(1)
 const bob = CandidateId(2)
 
 fn letter(serial: Size, candidate: CandidateId) -> Record {
-  passage = Passage { sources: [], candidates: [candidate], text: "Dear firm" }
+  passage = Passage { sources: [], candidates: [candidate], text: Body { own_words: "Dear firm" } }
   Record { id: RecordId { author: 0, serial }, kind: :letter, passages: [passage] }
 }
 
-fn Shelf.texts(self) -> List<Text?> { @records.map((_, record) => record.passages[0].text) }
+fn Shelf.texts(self) -> List<Text?> {
+  @records.map((_, record) => record.passages[0].text?.own_words)
+}
 
 test "a late record is scrubbed before it's stored" {
   var shelf = Shelf()

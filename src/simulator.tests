@@ -3,7 +3,7 @@ const ada = CandidateId(1)
 fn three_devices(seed: Int = 1) -> Simulator { Simulator(3, random.new(seed)) }
 
 fn Simulator.text_on(self, device: DeviceId, id: RecordId) -> Text? {
-  @cluster.nodes[device].store.records[id].passages[0].text
+  @cluster.nodes[device].store.records[id].passages[0].text?.own_words
 }
 
 test "an offline device stays outstanding until it's back" {

@@ -177,5 +177,7 @@ fn sources_phrase(passage: Passage, names: Names) -> Text {
 
 fn text_phrase(passage: Passage) -> Text {
   text = passage.text else return "[erased]"
-  "\"{text.lines().join(" / ")}\""
+  quoted = text.quotations.flat_map(words => words.lines().map(line => "> {line}"))
+  own = text.own_words.lines().map(line => Text(line))
+  "\"{(quoted + own).join(" / ")}\""
 }
