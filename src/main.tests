@@ -191,6 +191,25 @@ test "a report has only what its own device has heard" with scenarios {
     """)
 }
 
+test "settling delivers a marker that left just before its sender crashed" with scenarios {
+  script = """
+    devices a b
+    apply a cv ada Secret
+    settle
+    forget a ada
+    run 1
+    crash a
+    settle
+    show b
+    """
+
+  expect_output(script, """
+    ran 1 tick: 1 packet sent, 0 lost, 0 replayed, 0 crashes
+    b holds 1 record
+      letter cv: [erased]
+    """)
+}
+
 test "a reply quotes every line of each source, and goes with any of them" with scenarios {
   script = """
     devices a
