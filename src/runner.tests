@@ -190,6 +190,24 @@ test "a report never says that someone is forgotten while their words can be rea
   story.check_ending()
 }
 
+test "if no packet was delayed, then after settling, more time changes nothing" (seed: u64) {
+  set_time_limit(120s)
+  var story = Story(seed)
+  _ = story.play("faults loss 20 replay 50 crash 5")
+  for _ in 0..30 {
+    story.step()
+
+    // Any device may drop out at this moment. The story itself goes on from before that.
+    var branch = copy story
+    _ = branch.play("{story.pick(["offline", "crash", "online"])} {story.pick(devices)}")
+    _ = branch.play("settle")
+    settled = copy branch.runner.simulator.cluster.nodes
+    _ = branch.play("faults")
+    expect branch.play("run 10") == ["ran 10 ticks: 0 packets sent, 0 lost, 0 replayed, 0 crashes"]
+    expect branch.runner.simulator.cluster.nodes == settled
+  }
+}
+
 // Writes a few lines, out of pieces that a quotation or a shown text might be taken for.
 fn Story.pick_lines(edit self) -> List<Text> {
   pieces: List<Text> = ["word", ">", "> ", " ", " / ", "#", "'", "\"", "[erased]"]
