@@ -45,5 +45,6 @@
 - A crash comes between writes to the disk, and never tears one. A crashed device can't write, take a
   request or report, but `show` still reads its disk. A random crash lasts one tick.
 - A packet for an offline or crashed device is lost, and is sent again once that device is back.
-  `settle` doesn't wait for packets that were already delayed, so they can arrive afterward.
+  `settle` goes on while a packet is due in the next tick. One that's delayed for longer can arrive
+  afterward.
 - A mistake stops the script at that line, and what was printed before it stands.

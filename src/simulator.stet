@@ -74,14 +74,15 @@ pub fn Simulator.run(edit self, ticks: Size) -> Tally {
 }
 
 // Runs with no new faults until no device has anything left to do, short of reaching one that's
-// offline or crashed. A packet that was already delayed for longer stays on its way.
+// offline or crashed, and no packet is about to arrive. One that's delayed for longer stays on its
+// way.
 pub fn Simulator.settle(edit self) -> Tally {
   // If every device can be reached, it doesn't stop until every erasure is complete on every
   // device, and every record has arrived. That it does stop is only tested.
   claim if @can_reach_all() { @cluster.is_finished() }
 
   faults = replace(edit @faults, Faults {})
-  while @has_work() { @tick() }
+  while @has_work() or @has_packet_due_by(@now + 1) { @tick() }
   prove if @can_reach_all() { @cluster.is_finished() } by { cluster.idle_means_finished(@cluster) }
   @faults = faults
   @take_tally()
@@ -123,6 +124,10 @@ fn Simulator.has_work(self) -> Bool {
   false
 }
 
+fn Simulator.has_packet_due_by(self, time: Int) -> Bool {
+  @flights.peek() is some(flight) and flight.due <= time
+}
+
 fn Simulator.happens(edit self, chance: Percent) -> Bool { @rng.below(100) < chance }
 
 fn Simulator.tick(edit self) {
@@ -135,10 +140,8 @@ fn Simulator.tick(edit self) {
     @arrive(@rng.below(@cluster.packets.size))
   }
 
-  while @flights.peek() is some(flight) and flight.due <= @now {
-    packet = flight.packet
-    @flights.pop(is_sooner)
-    @arrive(packet)
+  while @has_packet_due_by(@now) and @flights.pop(is_sooner) is some(flight) {
+    @arrive(flight.packet)
   }
 
   for device in 0..@conditions.size {
