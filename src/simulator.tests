@@ -165,6 +165,17 @@ test "a crash loses track of who has been told, but no marker or confirmation" {
   }
 }
 
+test "an erasure costs no more packets under crashes, however many came before it" {
+  var simulator = three_devices()
+  simulator.faults = Faults { crash: 3 }
+  sent = List.filled_by(100, number => {
+    simulator.forget(0, CandidateId(u64(number)))
+    simulator.run(100).sent
+  })
+
+  expect sent.last_items(10).sum() < 2 * sent.first_items(10).sum()
+}
+
 test "a packet takes one tick, and any number more up to the delay" {
   delay = each(0, 1, 5)
   var simulator = after_sending_once(100, Faults { delay })
