@@ -143,6 +143,15 @@ pub type Node {
     }
   }
 
+  // Only news gives a peer anything more to be told, so old erasures cost no more packets.
+  claim every method {
+    every peer in 0..@queues.size {
+      every candidate in @forgotten {
+        if @has_no_news(old self, peer, candidate) { @has_told(peer, candidate) }
+      }
+    }
+  }
+
 // Whether the device has the marker, and has nothing more to tell the peer about it.
 pub spec fn Node.has_told(self, peer: Int, candidate: CandidateId) -> Bool {
   @forgotten.has(candidate) and @untold.get(peer) is some(untold) and not untold.has(candidate)
