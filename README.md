@@ -82,6 +82,7 @@ letter that was filed under their id.
   Text that's erased from a stored or queued copy doesn't return to it.
 - A record stays in its author's queue for a device until that device has stored it. If every device
   can be reached and `settle` ends, then each has every record, and knows every erasure is complete.
+- Only a new marker or confirmation gives a device a marker to send. A crash doesn't.
 - A marker has no field but a candidate's id and devices' ids.
 - The passages that a report finds for a marker are just those in that device's store that have no
   text and carry that id.

@@ -282,6 +282,7 @@ pub fn Cluster.write(edit self, device: DeviceId, draft: Draft) -> RecordId {
 pub fn Cluster.forget(edit self, device: DeviceId, candidate: CandidateId) {
   claim @requests == old @requests + [candidate] and @nodes[device].forgotten.has(candidate)
 
+  proof lineage.request_keeps_copies_true(@history, @requests, candidate)
   @requests = proof_only(@requests + [candidate])
   @nodes[device].forget(candidate)
 }

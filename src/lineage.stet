@@ -96,6 +96,19 @@ pub proof fn old_copies_stay_true(history: [Record], newest: Record, requests: [
   }
 }
 
+// Nor does a request to be forgotten.
+pub proof fn request_keeps_copies_true(
+  history: [Record],
+  requests: [CandidateId],
+  newest: CandidateId,
+) {
+  claim every record: Record {
+    if is_true_copy(record, history, requests) {
+      is_true_copy(record, history, requests + [newest])
+    }
+  }
+}
+
 // This is the step of the induction: what holds of a record's sources holds of the record.
 pub proof fn new_record_is_true(
   record: Record,

@@ -46,12 +46,12 @@ pub type Node {
   // These are kept for good, since an old packet can turn up at any time.
   pub readonly forgotten: Set<CandidateId> = Set(),
   pub readonly confirmations: Set<Confirmation> = Set(),
+  // For each registered device, the erasures about which it may know less than this one does.
+  untold: List<Set<CandidateId>>,
 
   // These are in memory, and a crash loses them.
   awaiting_store_sweep: Set<CandidateId> = Set(),
   awaiting_queue_sweep: Set<CandidateId> = Set(),
-  // For each registered device, the erasures about which it may know less than this one does.
-  untold: List<Set<CandidateId>>,
 }
   claim @id < @queues.size and @untold.size == @queues.size
   claim every candidates in @untold {
@@ -296,9 +296,18 @@ pub fn Node.sweep(edit self) {
 
       invariant @untold.size == old @untold.size
       invariant is_news_untold(@untold, @confirmations, old @untold, old @confirmations)
+      invariant every earlier in old @confirmations { @confirmations.has(earlier) }
+      invariant every peer, candidates in @untold {
+        every other in candidates {
+          own = Confirmation { candidate: other, device: @id }
+          (old @untold)[peer].has(other)
+            or (@confirmations.has(own) and not (old @confirmations).has(own))
+        }
+      }
 
-      @confirmations.add(Confirmation { candidate, device: @id })
-      tell_everyone(edit @untold, candidate)
+      if @confirmations.add(Confirmation { candidate, device: @id }) {
+        tell_everyone(edit @untold, candidate)
+      }
     }
 
     @awaiting_queue_sweep.clear()
@@ -308,8 +317,7 @@ pub fn Node.sweep(edit self) {
   }
 }
 
-// Starts again from what's on the disk. An erasure that isn't confirmed is swept from the top, and
-// every marker is offered to every peer again.
+// Starts again from what's on the disk. An erasure that isn't confirmed is swept from the top.
 pub fn Node.restart(edit self) {
   // Nothing that was in memory is left: it's all worked out again from the disk.
   claim @awaiting_queue_sweep.is_empty()
@@ -318,11 +326,8 @@ pub fn Node.restart(edit self) {
       == (@forgotten.has(candidate) and not @knows_confirmed(candidate, @id))
   }
 
-  claim every candidates in @untold { identical(candidates, @forgotten) }
-
   @awaiting_store_sweep = @forgotten.filter(candidate => not @knows_confirmed(candidate, @id))
   @awaiting_queue_sweep.clear()
-  for edit candidates in @untold { candidates = copy @forgotten }
 }
 
 pub fn Node.knows_confirmed(self, candidate: CandidateId, device: DeviceId) -> Bool {
@@ -372,6 +377,10 @@ pub fn Node.messages_for(self, peer: DeviceId) -> List<Message> {
   // What's sent has all the text of the stored copy, but for those who are forgotten.
   claim every message in result {
     if message is :record(record) { has_copy_of(@store, record, @forgotten) }
+  }
+
+  claim every message in result {
+    if message is :marker(marker) { not @has_told(peer, marker.candidate) }
   }
 
   claim every message in result { @stands_behind(message) and message is not :record_stored(_) }
@@ -468,11 +477,23 @@ fn Node.learn(edit self, sender: DeviceId, marker: Marker) {
   candidate = marker.candidate
   @forget(candidate)
   spec before = self
+  spec var has_news = false
   for device in marker.confirmed_by {
     invariant is_news_untold(@untold, @confirmations, before.untold, before.confirmations)
+    invariant every earlier in before.confirmations { @confirmations.has(earlier) }
+    invariant every peer, candidates in @untold {
+      every other in candidates {
+        before.untold[peer].has(other) or (other == candidate and has_news)
+      }
+    }
+
+    invariant not has_news or any confirmation in @confirmations {
+      confirmation.candidate == candidate and not before.confirmations.has(confirmation)
+    }
 
     // Only its own sweep can tell a device that it's clean.
     if device != @id and @confirmations.add(Confirmation { candidate, device }) {
+      spec has_news = true
       tell_everyone(edit @untold, candidate)
     }
   }

@@ -153,7 +153,7 @@ test "a crash loses a sweep's progress, so that it starts again from the store" 
   expect simulator.cluster.nodes[0].knows_confirmed(ada, 0)
 }
 
-test "a crash loses track of who has been told, but no marker or confirmation" {
+test "a crash loses no marker or confirmation, nor track of who has been told" {
   interruption = each(Interruption.all)
   var simulator = three_devices()
   simulator.forget(0, ada)
@@ -161,7 +161,7 @@ test "a crash loses track of who has been told, but no marker or confirmation" {
   simulator.interrupt(interruption)
   for device, node in simulator.cluster.nodes {
     expect node.status(ada) == :complete
-    expect node.has_messages_for((device + 1) % 3) == (interruption != :no_crash)
+    expect not node.has_messages_for((device + 1) % 3)
   }
 }
 
