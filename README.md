@@ -33,8 +33,8 @@ That prints:
         erased note late
 
 The names, such as `ada` and `cv`, belong to the script. No device or packet holds them. The same
-script and seed always give the same run. The exit code is 1 for a mistake in the script, and 2 for
-a wrong option or a file that can't be read.
+script and seed always give the same run. The exit code is 1 for a mistake in the script, 2 for a
+wrong option or a file that can't be read, and 101 if the output can't be written.
 
 ## Scripts
 There's one command on each line. Words are quoted as in a shell, and `#` begins a comment. SOURCES
@@ -69,9 +69,12 @@ the faults.
 ## What's proved, and what's only tested
 These are proved for any number of devices, and any order of delays, losses, replays and crashes.
 A passage is "derived from a candidate" if its sources lead back, in any number of steps, to a
-letter that was filed under their id.
-- A passage names as its sources all that was cited for it, and nothing else. Every copy of it
-  carries the ids of just those candidates that it's derived from. A shortlist entry has one.
+letter that was filed under their id. Words about them in any other passage don't count. An erasure
+is of one id, and someone who applies again after asking has more than one.
+- A passage names as its sources all that was cited for it, and nothing else. Citing a whole
+  shortlist leaves out the entries that are already erased on that device, unless they all are.
+- Every copy of a passage carries the ids of just those candidates that it's derived from. A
+  shortlist entry has one.
 - A reply quotes the words that were written for each of its sources, and nothing else.
 - An erasure is complete only if every registered device has itself confirmed it. A device that has
   confirmed holds no text derived from the candidate, stored or queued, and never does again.
@@ -94,14 +97,17 @@ anything makes progress. These are only tested:
 - that the command gives each person the right id, and a fresh application a new one (64 random
   bits), so that the old erasure doesn't touch it. Random scripts are compared with a model that
   knows people only by name.
+- that a report doesn't call all of a person's erasures complete while an earlier id of theirs is
+  still to be erased
 - that an id, a marker and a device after an erasure are the same whatever the person's name and
   words were
 - that the simulator really delays, reorders, loses and replays packets, and that its crashes lose
   what's in memory
 - reading scripts, and the lines that `report` and `show` print
 
-Two things are checked at run time, and stop the program if they're false: that a device never
-reuses a record's id, and that a cited source is still in its store while a passage is written.
+It isn't proved that the program never panics. Lookups are checked at run time, and so is the rule
+that a device never reuses a record's id. A check that fails stops the program.
 
-The tests also run 8 devices with 5,000 candidates, which takes about 2 seconds and 125 MB. Nothing
-is saved between runs. NOTES.md has the open questions and the smaller rules.
+The tests also run 8 devices with 5,000 candidates, which takes about 2 seconds and 135 MB. Each
+sweep reads a whole store, so settling after each of 500 requests there takes about 5 seconds.
+Nothing is saved between runs. NOTES.md has the open questions and the smaller rules.

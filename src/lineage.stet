@@ -96,7 +96,7 @@ pub proof fn old_copies_stay_true(history: [Record], newest: Record, requests: [
   }
 }
 
-// Nor does a request to be forgotten.
+// A new request only adds to the reasons for which a copy may lack text.
 pub proof fn request_keeps_copies_true(
   history: [Record],
   requests: [CandidateId],

@@ -1,7 +1,7 @@
 // Records, what each one is derived from, and how one is scrubbed.
 
 // A random number that stands for a candidate until they ask to be forgotten. It isn't worked out
-// from their name, so nothing links it to them once their records are scrubbed.
+// from their name, so it says nothing of them by itself.
 pub type CandidateId = distinct u64
 
 // A device's position among the registered devices.
