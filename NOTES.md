@@ -1,46 +1,48 @@
 # Notes
 
 ## Open questions about the spec
-- **How does a device know whose letter it has?** We assume that a candidate is given a random id on
-  applying, and quotes it in each letter and in the request to be forgotten. Devices never match
-  names, so text about a candidate that names none of their records as a source isn't erased: a note
-  on Bob's letter that says "Ada is better" outlives her erasure, which is still reported complete.
-- **Who counts as the same person in a script?** Whoever has exactly the same name. So `Ada` and
-  `ada` need a request each, as do two encodings of `Zoë`, and two people who are both `ada` are
-  erased together. Names could be compared more loosely, but that would join more people by mistake.
-- **Is a note on a whole shortlist derived from an entry that's already erased?** We assume not. It
-  cites the entries that can still be read on that device, or all of them if none can. So it's kept
-  if it's written after the sweep, whatever it says of Ada, and erased if it's written just before.
-  Citing every entry would be safer for Ada, but would erase every later note on that shortlist.
-- **What if Bob's shortlist entry is made from a note that also draws on Ada?** Forgetting Ada would
-  have to both erase it and leave it alone. So such an entry is refused when it's written: an entry
-  draws on exactly one candidate. Notes and replies may draw on several, and go when any one does.
-  One person's old and fresh applications count as two candidates here.
-- **May an empty slot link an old application to a fresh one?** We assume so. A note that cites both
-  loses its text, but keeps its sources, so anyone who reads the disk can tell that the old slots
-  were the fresh applicant's. Dropping an erased passage's sources and other ids would hide that,
-  but reports couldn't then list it under each candidate.
-- **Can devices join or leave?** We assume not. They're all registered at the start, and one that
-  never comes back stays outstanding for good.
-- **Are devices honest, and packets private?** We assume so. A device believes confirmations that
-  another passes on. Packets that were already sent aren't on any device, so they can't be erased,
-  and are scrubbed whenever they arrive.
+- **Does a request survive if only an empty slot of it left a retired device?** A laptop can send
+  out an erased record, lose the marker's packet and never be seen again. The devices in service
+  would then differ for good, one with the slot and another with the text, against rule 10. So we
+  assume that it does survive: an erased record says whose request erased it, and a device that knows
+  of any retirement takes that as the marker. A request that left no trace at all is lost with the
+  laptop, and has to be made again.
 
 ## Rules that must always hold
-1. An erasure is reported complete only when every registered device has confirmed it.
+1. An erasure is reported complete only when every device has confirmed it or been wiped, even one
+   that the reporter hasn't heard of. Once a device reports it complete, it stays so there, whoever
+   joins.
 2. A device that has confirmed holds nothing derived from the candidate, in its records or its
    queued messages, and never does again, whatever is delayed, replayed or crashed.
 3. Once a device has the marker, nothing derived from the candidate is newly stored or sent by it,
-   however many steps lie between the record and the letter.
-4. Nothing is erased unless it's derived from someone who asked. Other candidates' shortlist entries
-   keep their text and their place.
+   or given to a device that it sets up, however many steps lie between the record and the letter.
+4. Short of wiping a device, nothing is erased unless it's derived from someone who asked. Other
+   candidates' shortlist entries keep their text and their place.
 5. A marker says nothing about the person. It holds only opaque identifiers.
 6. A fresh application starts clean: the old erasure doesn't touch it, and it revives nothing.
-7. Once every device can be reached, every erasure completes and every record arrives.
+7. Once every device can be reached, every erasure completes, and every record arrives at every
+   device in service, unless it was wiped before it reached one.
+8. Only a retired device is wiped, and it never holds a record again, whatever is delayed, replayed
+   or crashed.
+9. A script without `join`, `retire` or `roster` prints exactly what it did before they were added,
+   down to its packet counts and the faults that a seed gives.
+10. If, after `settle`, every device that a roster shows in service can be reached, they all have
+    the same records and markers, and none is waiting for another.
 
 ## Other rules
-- An erased passage stays as an empty slot, with its kind, its author and its opaque ids. Markers
-  are kept for good.
+- A candidate is given a random id on applying, and quotes it in each letter and in the request to
+  be forgotten. Devices never match names, so text about a candidate that names none of their
+  records as a source isn't erased: a note on Bob's letter that says "Ada is better" outlives her.
+- In a script, the same person is whoever has exactly the same name. So `Ada` and `ada` need a
+  request each, and two people who are both `ada` are erased together.
+- A note on a whole shortlist cites the entries that can still be read on that device, or all of
+  them if none can. So it's kept if it's written after the sweep, whatever it says of Ada.
+- A shortlist entry draws on exactly one candidate, or is refused. Notes and replies may draw on
+  several, and go when any one does. One person's old and fresh applications count as two here.
+- Devices are honest, and packets private. A device believes the news that another passes on.
+  Packets that were already sent aren't on any device, and are scrubbed whenever they arrive.
+- An erased passage stays as an empty slot, with its kind, its author, its sources and its opaque
+  ids, even if those link an old application to a fresh one. Markers are kept for good.
 - A candidate who applies twice has one id until they ask to be forgotten. A request covers every id
   that they've had, with a marker for each, and any device can take it.
 - A `letter` after the request, with no fresh application, is under the old id, and is erased. So is
@@ -49,7 +51,18 @@
 - What's written from an erased source is stored as already erased, with no error.
 - A reply quotes its sources' own lines, and not what they quoted. A source that's cited twice is
   quoted twice. Records are never edited.
-- A record travels only from its author, while markers and confirmations are passed on by anyone.
+- A record travels only from its author, until that's retired, and then from any device that has it
+  and has heard. Markers, confirmations and news of devices are passed on by anyone, and are still
+  sent to retired and wiped devices.
+- A device that hears of a new one queues all its own records for it, and those of retired devices,
+  since it can't tell which the new one was given. The device that set it up queues none of them.
+- A new device takes over, from the one that set it up, a copy of what's still queued of retired
+  devices' records. It starts with nothing else queued.
+- Any packet brings all that its sender knew of devices, so a retired device can hear from any.
+- A retired device that hasn't heard can still set up devices and retire others, and that counts.
+- A closed erasure stays closed when a device that has confirmed it sets up another.
+- A wiped device can still be shown, taken offline, crashed and brought back. If it's told to do
+  anything else while it's crashed too, the mistake says both.
 - A report has only what its device knows. It can be complete before the empty slot of a late note
   arrives there to be listed, and two devices can differ for a while. But a request's markers travel
   apart, so a report lists any earlier id of the same person that hasn't reached it as incomplete.
