@@ -89,6 +89,7 @@ table Slip        | line: Str                       | message: Str {
   crashed         | "apply c cv3 cyd x"             | "c has crashed, and needs a restart"
   crashed_report  | "report c"                      | "c has crashed, and needs a restart"
   crashed_request | "forget c ada"                  | "c has crashed, and needs a restart"
+  crashed_roster  | "roster c"                      | "c has crashed, and needs a restart"
   strange_request | "forget a cyd"                  | "'cyd' hasn't applied"
   bad_syntax      | "run"                           | "expected: run TICKS"
 }
@@ -472,4 +473,16 @@ test "another seed gives other faults" with scenarios {
   with_tool(() => {
     expect run_command("--seed 7", input: input) != run_command("--seed 8", input: input)
   })
+}
+
+test "a roster lists the devices in the order of the script, even offline" with scenarios {
+  expect_output(
+    "devices office ben ana\noffline ben\nroster ben",
+    """
+      ben knows of 3 devices
+        office: in service
+        ben: in service
+        ana: in service
+      """,
+  )
 }

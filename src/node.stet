@@ -2,6 +2,7 @@
 // message that it returns is sent only after that write.
 import ./drafts { Draft }
 import ./records { CandidateId, DeviceId, Record, RecordId }
+import ./roster { Roster }
 import ./shelf { Shelf }
 
 // All that an erasure puts on the network. It has no room for anything but opaque ids.
@@ -39,6 +40,7 @@ pub type Status = complete | waiting_for(List<DeviceId>)
 pub type Node {
   // These are on the disk.
   pub readonly id: DeviceId,
+  pub readonly roster: Roster,
   pub readonly store: Shelf,
   // For each registered device, the records that it hasn't acknowledged. The node's own is empty.
   pub readonly queues: List<Shelf>,
@@ -186,6 +188,7 @@ pub fn Node.new(id: DeviceId, device_count: Size) -> Node {
 
   Node {
     id,
+    roster: Roster(device_count),
     store: Shelf(),
     queues: List.filled(device_count, Shelf()),
     untold: List.filled(device_count, Set<CandidateId>()),
@@ -345,11 +348,9 @@ pub fn Node.status(self, candidate: CandidateId) -> Status {
     }
   }
 
-  outstanding = @devices().filter(device => not @knows_confirmed(candidate, device))
+  outstanding = @roster.devices().filter(device => not @knows_confirmed(candidate, device))
   if outstanding.is_empty() { :complete } else { :waiting_for(outstanding) }
 }
-
-fn Node.devices(self) -> List<DeviceId> { List.filled_by(@queues.size, device => device) }
 
 fn Node.marker_for(self, candidate: CandidateId) -> Marker {
   claim result.candidate == candidate
@@ -358,7 +359,7 @@ fn Node.marker_for(self, candidate: CandidateId) -> Marker {
       == (device < @queues.size and @knows_confirmed(candidate, device))
   }
 
-  confirmed_by = @devices().filter(device => @knows_confirmed(candidate, device))
+  confirmed_by = @roster.devices().filter(device => @knows_confirmed(candidate, device))
   Marker { candidate, confirmed_by }
 }
 

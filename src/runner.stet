@@ -67,6 +67,10 @@ fn Runner.act(edit self, device: DeviceId, action: Action) -> List<Text> {
       @simulator.check_running(device)
       return views.report_lines(@simulator.cluster, device, @names)
     }
+    :roster => {
+      @simulator.check_running(device)
+      return views.roster_lines(@simulator.cluster.nodes[device], @names)
+    }
   }
 
   []

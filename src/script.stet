@@ -23,6 +23,7 @@ pub type Action =
   | restart
   | show
   | report
+  | roster
 
 pub type Step =
   | devices(List<Text>)
@@ -48,6 +49,7 @@ table Verb  | operands: Str {
   restart   | "DEVICE"
   show      | "DEVICE"
   report    | "DEVICE"
+  roster    | "DEVICE"
   faults    | "[delay TICKS] [loss PERCENT] [replay PERCENT] [crash PERCENT]"
   run       | "TICKS"
   settle    | ""
@@ -93,6 +95,7 @@ fn parse_step(verb: Verb, operands: [Text]) -> Step? {
     (:restart, [device]) => :on(device, :restart)
     (:show, [device]) => :on(device, :show)
     (:report, [device]) => :on(device, :report)
+    (:roster, [device]) => :on(device, :roster)
     (:faults, _) if operands.size % 2 == 0 => :faults(parse_faults(operands))
     (:run, [ticks]) => :run(parse_ticks(ticks))
     (:settle, []) => :settle

@@ -137,6 +137,12 @@ fn status_phrase(status: Status, names: Names) -> Text {
   }
 }
 
+pub fn roster_lines(node: Node, names: Names) -> List<Text> {
+  devices = node.roster.devices()
+  heading = "{names.device_name(node.id)} knows of {devices.size.with_noun("device")}"
+  [heading] + devices.map(device => "  {names.device_name(device)}: in service")
+}
+
 // Lists everything on the device's disk, including each queued copy of a record.
 pub fn disk_lines(node: Node, condition: Condition, names: Names) -> List<Text> {
   state = if not condition.is_running {
