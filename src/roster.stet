@@ -1,17 +1,63 @@
-// What one device has heard of the devices.
+// What one device has heard of the devices. It only ever grows, so rosters can be merged in any
+// order and any number of times. Every packet carries one, so it stores just what has changed since
+// the start.
 import ./records { DeviceId }
 
 pub type Roster {
   founder_count: Size,  // The devices that were registered at the start, which all know each other.
+  sponsors: List<DeviceId?> = [],  // For each later device that it has heard of, who set that up.
 }
+  // No device is heard of before the one that set it up.
+  claim every device, sponsor in @sponsors {
+    if sponsor is some(earlier) {
+      earlier < device and (earlier < @founder_count or @sponsors[earlier] is not none)
+    }
+  }
 
 pub fn Roster.new(founder_count: Size) -> Roster { Roster { founder_count } }
 
-pub fn Roster.knows(self, device: DeviceId) -> Bool { device < @founder_count }
+// Every device on the roster has a smaller id than this. Some that do may not be on it yet.
+pub fn Roster.id_limit(self) -> Size { max(@founder_count, @sponsors.size) }
+
+pub fn Roster.sponsor_of(self, device: DeviceId) -> DeviceId? {
+  if device < @sponsors.size { @sponsors[device] } else { none }
+}
+
+pub fn Roster.knows(self, device: DeviceId) -> Bool {
+  device < @founder_count or @sponsor_of(device) is not none
+}
 
 // Returns the devices in the order in which they were registered.
 pub fn Roster.devices(self) -> List<DeviceId> {
   claim every device: DeviceId { result.has(device) == @knows(device) }
 
-  List.filled_by(@founder_count, device => device)
+  ids: List<DeviceId> = List.filled_by(@id_limit(), device => device)
+  ids.filter(device => @knows(device))
+}
+
+// Whether this roster has all the news that the other has.
+pub fn Roster.covers(self, other: Roster) -> Bool {
+  if @founder_count < other.founder_count { return false }
+  for device in 0..other.sponsors.size {
+    if other.knows(device) and not @knows(device) { return false }
+  }
+
+  true
+}
+
+pub fn Roster.merged(self, other: Roster) -> Roster {
+  size = max(@sponsors.size, other.sponsors.size)
+  Roster {
+    founder_count: max(@founder_count, other.founder_count),
+    sponsors: List.filled_by(size, device => @sponsor_of(device) else other.sponsor_of(device)),
+  }
+}
+
+pub fn Roster.with_newcomer(self, newcomer: DeviceId, sponsor: DeviceId) -> Roster {
+  require @knows(sponsor) and newcomer >= @id_limit()
+
+  var sponsors = @sponsors
+  sponsors.grow_to(newcomer, none)
+  sponsors.push(sponsor)
+  Roster { ..self, sponsors }
 }

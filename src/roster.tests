@@ -1,0 +1,16 @@
+test "a roster skips the devices that it hasn't heard of" {
+  roster = Roster(2).with_newcomer(4, sponsor: 1)
+  expect roster.devices() == [0, 1, 4]
+  expect roster.sponsor_of(4) == 1 and roster.sponsor_of(each(0, 3, 5)) is none
+}
+
+test "rosters merge to the same one in either order, which covers both" {
+  first = Roster(2).with_newcomer(2, sponsor: 0).with_newcomer(4, sponsor: 2)
+  second = Roster(2).with_newcomer(3, sponsor: 1)
+  expect not first.covers(second) and not second.covers(first)
+
+  both = first.merged(second)
+  expect both.devices() == [0, 1, 2, 3, 4]
+  expect both == second.merged(first) and both == both.merged(first)
+  expect both.covers(first) and both.covers(second) and not first.covers(both)
+}
