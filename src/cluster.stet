@@ -4,9 +4,10 @@ import ./drafts { Draft }
 import ./lineage { has_derived_text, is_true_copy }
 import ./node { Confirmation, Message, Node, Status }
 import ./records { CandidateId, DeviceId, Record, RecordId }
+import ./roster { Roster }
 import ./shelf { Shelf }
 
-pub data Packet { from: DeviceId, to: DeviceId, message: Message }
+pub data Packet { from: DeviceId, to: DeviceId, roster: Frozen<Roster>, message: Message }
 
 // A packet's position among those that were sent. One that's sent again keeps its position.
 pub type PacketId = Size
@@ -17,7 +18,7 @@ pub type Cluster {
   requests: ProofOnly<List<CandidateId>> = proof_only([]),  // Everyone who asked to be forgotten.
   history: ProofOnly<List<Record>> = proof_only([]),  // Each record as its author first stored it.
 }
-  claim every device, node in @nodes { node.id == device and node.queues.size == @nodes.size }
+  claim every device, node in @nodes { node.id == device and node.queues.size <= @nodes.size }
 
   // No device or packet has a confirmation that wasn't given.
   claim every node in @nodes {
@@ -122,7 +123,7 @@ pub type Cluster {
 
   // A confirmation stays given, so an erasure that's complete stays complete.
   claim every method {
-    @nodes.size == old @nodes.size and every device, before in old @nodes {
+    @nodes.size >= old @nodes.size and every device, before in old @nodes {
       every confirmation in before.confirmations { @nodes[device].confirmations.has(confirmation) }
     }
   }
@@ -304,6 +305,15 @@ pub fn Cluster.sweep(edit self, device: DeviceId) {
 
 pub fn Cluster.restart(edit self, device: DeviceId) { @nodes[device].restart() }
 
+// Sets up a new device from the sponsor's disk. It gets the next id.
+pub fn Cluster.join(edit self, sponsor: DeviceId) {
+  claim @nodes.size == old @nodes.size + 1
+
+  id = @nodes.size
+  newcomer = @nodes[sponsor].set_up(id)
+  @nodes.push(newcomer)
+}
+
 // Sends all that one device has for another. Nothing arrives until it's passed to `deliver`.
 pub fn Cluster.send(edit self, from: DeviceId, to: DeviceId) -> List<PacketId> {
   // Even a packet that's sent again has nothing derived from anyone whose marker the sender has.
@@ -318,7 +328,7 @@ pub fn Cluster.send(edit self, from: DeviceId, to: DeviceId) -> List<PacketId> {
 
   var sent = List<PacketId>()
   for message in @nodes[from].messages_for(to) {
-    sent.push(remember(edit @packets, Packet { from, to, message }))
+    sent.push(remember(edit @packets, Packet { from, to, roster: @nodes[from].roster, message }))
   }
 
   sent
@@ -328,6 +338,7 @@ pub fn Cluster.send(edit self, from: DeviceId, to: DeviceId) -> List<PacketId> {
 // any.
 pub fn Cluster.deliver(edit self, id: PacketId) -> PacketId? {
   packet = @packets.key_at(id)
+  @nodes[packet.to].hear(packet.from, packet.roster)
   answer = @nodes[packet.to].receive(packet.from, packet.message)
   prove holds_true_copies(@nodes[packet.to], @history, @requests)
 
@@ -348,7 +359,8 @@ pub fn Cluster.deliver(edit self, id: PacketId) -> PacketId? {
   }
 
   message = try answer
-  remember(edit @packets, Packet { from: packet.to, to: packet.from, message })
+  roster = @nodes[packet.to].roster
+  remember(edit @packets, Packet { from: packet.to, to: packet.from, roster, message })
 }
 
 fn remember(edit packets: Set<Packet>, packet: Packet) -> PacketId {

@@ -66,3 +66,37 @@ test "a packet that's sent again is remembered once" {
   _ = cluster.write(0, :letter(ada, "Dear firm"))
   for _ in 0..2 { expect cluster.send(0, 1) == [0] }
 }
+
+// Delivers just the packets with markers, as if all the others were lost.
+fn Cluster.send_markers(edit self, from: DeviceId, to: DeviceId) {
+  for id in @send(from, to) {
+    if @packets.key_at(id).message is :marker(_) { _ = @deliver(id) }
+  }
+}
+
+test "a confirmation brings news of the devices that were set up before it" {
+  var cluster = Cluster(2)
+  _ = cluster.write(1, :letter(ada, "Dear firm"))
+  cluster.join(1)
+  for device in 0..2 {
+    cluster.forget(device, ada)
+    cluster.sync([device])
+  }
+
+  cluster.send_markers(1, 0)
+  expect cluster.status(0, ada) == :waiting_for([2])
+}
+
+test "an erasure stays complete when news of later devices comes without its marker" {
+  var cluster = Cluster(2)
+  cluster.forget(0, ada)
+  cluster.sync([0, 1])
+  cluster.join(1)
+  cluster.join(2)
+
+  news = cluster.send(3, 0)[0]
+  expect cluster.packets.key_at(news).message == :roster
+  _ = cluster.deliver(news)
+  expect cluster.nodes[0].roster.devices() == [0, 1, 2, 3]
+  expect cluster.status(0, ada) == :complete
+}

@@ -15,11 +15,12 @@ pub type Names {
 
 pub fn Names.new(devices: [Text]) -> Names {
   var names = Names {}
-  for name in devices {
-    if not names.devices.add(name) { fail Mistake { message: "'{name}' is registered twice" } }
-  }
-
+  for name in devices { names.add_device(name) }
   names
+}
+
+pub fn Names.add_device(edit self, name: Str) {
+  if not @devices.add(name) { fail Mistake { message: "'{name}' is registered twice" } }
 }
 
 pub fn Names.device(self, name: Str) -> DeviceId {

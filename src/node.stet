@@ -15,7 +15,14 @@ pub proof fn marker_holds_only_ids(a: Marker, b: Marker) {
   claim a == b
 }
 
-pub type Message = record(Record) | record_stored(RecordId) | marker(Marker) | marker_stored(Marker)
+// Every message travels with its sender's roster, so the last two need nothing of their own.
+pub type Message =
+  | record(Record)
+  | record_stored(RecordId)
+  | marker(Marker)
+  | marker_stored(Marker)
+  | roster
+  | roster_stored
 
 pub data Confirmation { candidate: CandidateId, device: DeviceId }
 
@@ -24,14 +31,14 @@ pub spec fn Message.reports(self, confirmation: Confirmation) -> Bool {
     :marker(marker) | :marker_stored(marker) => {
       marker.candidate == confirmation.candidate and marker.confirmed_by.has(confirmation.device)
     }
-    :record(_) | :record_stored(_) => false
+    :record(_) | :record_stored(_) | :roster | :roster_stored => false
   }
 }
 
 pub spec fn Message.marks(self, candidate: CandidateId) -> Bool {
   match self {
     :marker(marker) | :marker_stored(marker) => marker.candidate == candidate
-    :record(_) | :record_stored(_) => false
+    :record(_) | :record_stored(_) | :roster | :roster_stored => false
   }
 }
 
@@ -40,22 +47,26 @@ pub type Status = complete | waiting_for(List<DeviceId>)
 pub type Node {
   // These are on the disk.
   pub readonly id: DeviceId,
-  pub readonly roster: Roster,
+  pub readonly roster: Frozen<Roster>,
   pub readonly store: Shelf,
-  // For each registered device, the records that it hasn't acknowledged. The node's own is empty.
+  // For each device on the roster, the records that it hasn't acknowledged. The node's own is
+  // empty.
   pub readonly queues: List<Shelf>,
   pub readonly next_serial: Size = 0,
   // These are kept for good, since an old packet can turn up at any time.
   pub readonly forgotten: Set<CandidateId> = Set(),
   pub readonly confirmations: Set<Confirmation> = Set(),
-  // For each registered device, the erasures about which it may know less than this one does.
+  // For each device on the roster, the erasures about which it may know less than this one does.
   untold: List<Set<CandidateId>>,
+  // And whether it may know less of the devices.
+  is_roster_untold: List<Bool>,
 
   // These are in memory, and a crash loses them.
   awaiting_store_sweep: Set<CandidateId> = Set(),
   awaiting_queue_sweep: Set<CandidateId> = Set(),
 }
-  claim @id < @queues.size and @untold.size == @queues.size
+  claim @roster.knows(@id) and @queues.size == @roster.id_limit()
+  claim @untold.size == @queues.size and @is_roster_untold.size == @queues.size
   claim every candidates in @untold {
     every candidate in candidates { @forgotten.has(candidate) }
   }
@@ -84,10 +95,11 @@ pub type Node {
     every _, record in queue.records { has_copy_of(@store, record, @forgotten) }
   }
 
-  // Nothing takes back a marker or a confirmation.
+  // Nothing takes back a marker, a confirmation or news of a device.
   claim every method {
     @id == old @id
-      and @queues.size == old @queues.size
+      and @queues.size >= old @queues.size
+      and @roster.covers(old @roster)
       and @next_serial >= old @next_serial
       and every candidate in old @forgotten { @forgotten.has(candidate) }
       and every confirmation in old @confirmations { @confirmations.has(confirmation) }
@@ -107,7 +119,9 @@ pub type Node {
     every candidate in old @forgotten {
       every peer, queue in @queues {
         every id, record in queue.records {
-          if record.reveals(candidate) { (old @queues)[peer].records.has(id) }
+          if record.reveals(candidate) {
+            (old @queues).get(peer) is some(before) and before.records.has(id)
+          }
         }
       }
     }
@@ -169,7 +183,7 @@ pub spec fn Node.has_no_news(self, before: Node, peer: Int, candidate: Candidate
 // Whether the message shows that its sender knows all that this device does of the erasure.
 pub spec fn Node.is_covered_by(self, message: Message, candidate: CandidateId) -> Bool {
   message.marks(candidate) and every confirmation in @confirmations {
-    if confirmation.candidate == candidate and confirmation.device < @queues.size {
+    if confirmation.candidate == candidate and @roster.knows(confirmation.device) {
       message.reports(confirmation)
     }
   }
@@ -188,11 +202,17 @@ pub fn Node.new(id: DeviceId, device_count: Size) -> Node {
 
   Node {
     id,
-    roster: Roster(device_count),
+    roster: Frozen.of(Roster(device_count)),
     store: Shelf(),
     queues: List.filled(device_count, Shelf()),
     untold: List.filled(device_count, Set<CandidateId>()),
+    is_roster_untold: List.filled(device_count, false),
   }
+}
+
+// Whether the device keeps the other supplied with records.
+fn is_peer(roster: Roster, device: DeviceId, other: DeviceId) -> Bool {
+  other != device and roster.knows(other)
 }
 
 // Stores a new record, and queues it for every other device.
@@ -215,7 +235,9 @@ pub fn Node.write(edit self, draft: Draft) -> RecordId {
   }
 
   claim if succeeds {
-    every peer, queue in @queues { peer == @id or queue.records.has(result) }
+    every peer, queue in @queues {
+      if is_peer(@roster, @id, peer) { queue.records.has(result) }
+    }
   }
 
   claim if fails { identical(self, old self) }
@@ -225,7 +247,7 @@ pub fn Node.write(edit self, draft: Draft) -> RecordId {
   @next_serial += 1
   @store.add(record, @forgotten)
   for peer in 0..@queues.size {
-    if peer != @id { @queues[peer].add(record, @forgotten) }
+    if is_peer(@roster, @id, peer) { @queues[peer].add(record, @forgotten) }
   }
 
   record.id
@@ -338,13 +360,14 @@ pub fn Node.knows_confirmed(self, candidate: CandidateId, device: DeviceId) -> B
 }
 
 pub fn Node.status(self, candidate: CandidateId) -> Status {
-  claim (result is :complete)
-    == every device in 0..@queues.size { @confirmations.has(Confirmation { candidate, device }) }
+  claim (result is :complete) == every device: DeviceId {
+    if @roster.knows(device) { @confirmations.has(Confirmation { candidate, device }) }
+  }
 
   claim if result is :waiting_for(devices) {
     every device: DeviceId {
       devices.has(device)
-        == (device < @queues.size and not @confirmations.has(Confirmation { candidate, device }))
+        == (@roster.knows(device) and not @confirmations.has(Confirmation { candidate, device }))
     }
   }
 
@@ -356,7 +379,7 @@ fn Node.marker_for(self, candidate: CandidateId) -> Marker {
   claim result.candidate == candidate
   claim every device: DeviceId {
     result.confirmed_by.has(device)
-      == (device < @queues.size and @knows_confirmed(candidate, device))
+      == (@roster.knows(device) and @knows_confirmed(candidate, device))
   }
 
   confirmed_by = @roster.devices().filter(device => @knows_confirmed(candidate, device))
@@ -364,10 +387,11 @@ fn Node.marker_for(self, candidate: CandidateId) -> Marker {
 }
 
 pub fn Node.has_messages_for(self, peer: DeviceId) -> Bool {
-  not (@untold[peer].is_empty() and @queues[peer].records.is_empty())
+  if not @roster.knows(peer) { return false }
+  @is_roster_untold[peer] or not (@untold[peer].is_empty() and @queues[peer].records.is_empty())
 }
 
-// Returns all that the peer hasn't acknowledged, markers first. Sending it again does no harm.
+// Returns all that the peer hasn't acknowledged, news first. Sending it again does no harm.
 pub fn Node.messages_for(self, peer: DeviceId) -> List<Message> {
   claim every message in result {
     if message is :record(record) {
@@ -386,10 +410,13 @@ pub fn Node.messages_for(self, peer: DeviceId) -> List<Message> {
 
   claim every message in result { @stands_behind(message) and message is not :record_stored(_) }
 
+  if not @roster.knows(peer) { return [] }
+  news: List<Message> = if @is_roster_untold[peer] { [:roster] } else { [] }
   markers = @untold[peer].map(candidate => Message.marker(@marker_for(candidate)))
 
   // The sweep may not have reached the queue yet.
-  markers + @queues[peer].records.map((_, record) => Message.record(record.scrubbed(@forgotten)))
+  queued = @queues[peer].records.map((_, record) => Message.record(record.scrubbed(@forgotten)))
+  news + markers + queued
 }
 
 // Whether every marker and confirmation in the message is on this device's disk.
@@ -406,6 +433,7 @@ pub spec fn Node.stands_behind(self, message: Message) -> Bool {
 }
 
 // Handles a message, however late or often it comes, and returns the acknowledgment if one is due.
+// The device has to `hear` the roster that came with it first.
 pub fn Node.receive(edit self, sender: DeviceId, message: Message) -> Message? {
   claim every confirmation in @confirmations {
     (old @confirmations).has(confirmation) or message.reports(confirmation)
@@ -461,6 +489,8 @@ pub fn Node.receive(edit self, sender: DeviceId, message: Message) -> Message? {
       @learn(sender, marker)
       none
     }
+    :roster => :roster_stored
+    :roster_stored => none
   }
 }
 
@@ -501,4 +531,63 @@ fn Node.learn(edit self, sender: DeviceId, marker: Marker) {
 
   // Devices never forget a confirmation, so even an old packet shows what its sender knows.
   if @marker_for(candidate) == marker { @untold[sender].swap_remove(candidate) }
+}
+
+// Takes in the roster that came with a message. So a device never gets a record before it has heard
+// of its author, nor another's confirmation before it has heard of the devices that that one set
+// up.
+pub fn Node.hear(edit self, sender: DeviceId, heard: Roster) {
+  if not @roster.covers(heard) { @adopt(@roster.merged(heard)) }
+  if heard.covers(@roster) { @is_roster_untold[sender] = false }
+}
+
+// Moves on to a roster that has news.
+fn Node.adopt(edit self, take roster: Roster) {
+  before = replace(edit @roster, Frozen.of(roster))
+  size = @roster.id_limit()
+  @queues.grow_to(size, Shelf())
+  @untold.grow_to(size, @forgotten)
+  @is_roster_untold = List.filled(size, true)
+
+  for device in 0..size {
+    if before.knows(device) { continue }
+    sponsor = @roster.sponsor_of(device) else continue
+    for id, record in @store.records {
+      if id.author == @id { @queues[device].add(record, @forgotten) }
+    }
+
+    // If the sponsor had set this one up before it got a marker, then news of that would have come
+    // with its confirmation. So this one started with the marker, and clean.
+    for candidate in @forgotten {
+      if @confirmations.has(Confirmation { candidate, device: sponsor }) {
+        @confirmations.add(Confirmation { candidate, device })
+        tell_everyone(edit @untold, candidate)
+      }
+    }
+  }
+}
+
+// Sets up a new device from this one's disk, and returns it.
+pub fn Node.set_up(edit self, newcomer: DeviceId) -> Node {
+  @adopt(@roster.with_newcomer(newcomer, sponsor: @id))
+  @queues[newcomer] = Shelf()
+
+  // The sweep may not have reached the store yet.
+  var store = @store
+  store.scrub(@forgotten)
+  for candidate in @forgotten {
+    @confirmations.add(Confirmation { candidate, device: newcomer })
+    tell_everyone(edit @untold, candidate)
+  }
+
+  Node {
+    id: newcomer,
+    roster: @roster,
+    store,
+    queues: List.filled(@queues.size, Shelf()),
+    forgotten: @forgotten,
+    confirmations: @confirmations,
+    untold: List.filled(@queues.size, @forgotten),
+    is_roster_untold: List.filled(@queues.size, true),
+  }
 }

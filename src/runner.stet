@@ -63,6 +63,10 @@ fn Runner.act(edit self, device: DeviceId, action: Action) -> List<Text> {
       )
     }
     :forget(candidate) => @forget(device, candidate)
+    :join(newcomer) => {
+      @simulator.join(device)
+      @names.add_device(newcomer)
+    }
     :report => {
       @simulator.check_running(device)
       return views.report_lines(@simulator.cluster, device, @names)

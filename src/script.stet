@@ -17,6 +17,7 @@ pub type Content =
 pub type Action =
   | write(record: Text, Content)
   | forget(candidate: Text)
+  | join(newcomer: Text)
   | offline
   | online
   | crash
@@ -43,6 +44,7 @@ table Verb  | operands: Str {
   note      | "DEVICE RECORD SOURCES TEXT"
   shortlist | "DEVICE RECORD SOURCES TEXT [SOURCES TEXT]..."
   forget    | "DEVICE CANDIDATE"
+  join      | "DEVICE NEW"
   offline   | "DEVICE"
   online    | "DEVICE"
   crash     | "DEVICE"
@@ -89,6 +91,7 @@ fn parse_step(verb: Verb, operands: [Text]) -> Step? {
       write_step(device, record, :shortlist(entries))
     }
     (:forget, [device, candidate]) => :on(device, :forget(candidate))
+    (:join, [device, newcomer]) => :on(device, :join(parse_name(newcomer)))
     (:offline, [device]) => :on(device, :offline)
     (:online, [device]) => :on(device, :online)
     (:crash, [device]) => :on(device, :crash)

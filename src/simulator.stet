@@ -57,6 +57,12 @@ pub fn Simulator.forget(edit self, device: DeviceId, candidate: CandidateId) {
   @cluster.forget(device, candidate)
 }
 
+pub fn Simulator.join(edit self, sponsor: DeviceId) {
+  @check_running(sponsor)
+  @cluster.join(sponsor)
+  @conditions.push(Condition {})
+}
+
 pub fn Simulator.set_online(edit self, device: DeviceId, is_online: Bool) {
   @conditions[device].is_online = is_online
 }
