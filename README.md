@@ -50,6 +50,7 @@ is a list of records with commas between, in which `final#2` is the second entry
 | `shortlist DEVICE RECORD SOURCES TEXT...` | Writes a shortlist, with SOURCES and TEXT for each entry. |
 | `forget DEVICE CANDIDATE` | Takes the candidate's request to be forgotten. |
 | `join DEVICE NEW` | Sets up NEW from that device's disk, with no text from anyone whose marker it has. |
+| `retire DEVICE OLD` | Takes OLD out of service for good. It's wiped when it hears. |
 | `report DEVICE` | Prints what that device has erased, and who it's still waiting for. |
 | `roster DEVICE` | Prints the devices that it has heard of. |
 | `show DEVICE` | Prints the records and queued messages on that device's disk. |

@@ -314,6 +314,10 @@ pub fn Cluster.join(edit self, sponsor: DeviceId) {
   @nodes.push(newcomer)
 }
 
+pub fn Cluster.retire(edit self, device: DeviceId, retiree: DeviceId) {
+  @nodes[device].retire(retiree)
+}
+
 // Sends all that one device has for another. Nothing arrives until it's passed to `deliver`.
 pub fn Cluster.send(edit self, from: DeviceId, to: DeviceId) -> List<PacketId> {
   // Even a packet that's sent again has nothing derived from anyone whose marker the sender has.

@@ -93,6 +93,9 @@ table Slip        | line: Str                       | message: Str {
   crashed_join    | "join c d"                      | "c has crashed, and needs a restart"
   reused_device   | "join a b"                      | "'b' is registered twice"
   bad_device_name | "join a d,e"                    | "'d,e' can't be a name, which is one word with no , or #"
+  crashed_retire  | "retire c a"                    | "c has crashed, and needs a restart"
+  self_retirement | "retire a a"                    | "a can't retire itself"
+  unknown_retiree | "retire a d"                    | "there's no device named 'd'"
   strange_request | "forget a cyd"                  | "'cyd' hasn't applied"
   bad_syntax      | "run"                           | "expected: run TICKS"
 }
@@ -600,5 +603,192 @@ test "a device that's set up after the marker starts as having confirmed" with s
       marker {first_id} (ada): complete, confirmed by every device
         erased letter cv
         erased shortlist final#1
+    """)
+}
+
+test "an erasure is closed without a retired device, and complete once it's wiped" with scenarios {
+  script = """
+    devices office ben cleo
+    apply office cv ada "I write compilers"
+    settle
+    offline ben
+    offline cleo
+    apply office cv2 bob "I run data centres"
+    retire office ben
+    forget office ada
+    settle
+    report office
+    online cleo
+    settle
+    report cleo
+    roster cleo
+    show office
+    show ben
+    online ben
+    settle
+    report cleo
+    show ben
+    """
+
+  expect_output(script, """
+    office knows of 1 erasure
+      marker {first_id} (ada): incomplete, waiting for ben (retired), cleo
+        erased letter cv
+    cleo knows of 1 erasure
+      marker {first_id} (ada): closed, but not confirmed by ben (retired)
+        erased letter cv
+    cleo knows of 3 devices
+      office: in service
+      ben: retired
+      cleo: in service
+    office holds 2 records
+      letter cv: [erased]
+      letter cv2: "I run data centres"
+    ben (offline) holds 1 record
+      letter cv: "I write compilers"
+    cleo knows of 1 erasure
+      marker {first_id} (ada): complete, confirmed by every device
+        erased letter cv
+    ben (wiped) holds 0 records
+    """)
+}
+
+test "a wiped device passes on its request, and news of the device that it set up" with scenarios {
+  script = """
+    devices office ben
+    apply office cv ada "I write compilers"
+    apply office cv2 bob "I run data centres"
+    settle
+    offline ben
+    join ben dan
+    offline dan
+    forget ben ada
+    retire office ben
+    forget office bob
+    settle
+    report office
+    online ben
+    settle
+    report office
+    roster office
+    """
+
+  expect_output(script, """
+    office knows of 1 erasure
+      marker {second_id} (bob): closed, but not confirmed by ben (retired)
+        erased letter cv2
+    office knows of 2 erasures
+      marker {second_id} (bob): incomplete, waiting for dan
+        erased letter cv2
+      marker {first_id} (ada): incomplete, waiting for dan
+        erased letter cv
+    office knows of 3 devices
+      office: in service
+      ben: wiped
+      dan: in service
+    """)
+}
+
+test "only a device that has been heard of can be retired" with scenarios {
+  with_tool(() => {
+    expect run_command("", input: "devices office ben\njoin ben dan\nretire office dan\n")
+      == CommandResult { exit_code: 1, stderr: "forget: line 3: office hasn't heard of dan\n" }
+  })
+}
+
+test "retiring twice is harmless, and a wiped device can't be written on" with scenarios {
+  input = """
+    devices office ben
+    retire office ben
+    retire office ben
+    settle
+    roster office
+    apply ben cv ada "I write compilers"
+    """
+
+  with_tool(() => {
+    expect run_command("", input: input) == CommandResult {
+      exit_code: 1,
+      stdout: "office knows of 2 devices\n  office: in service\n  ben: wiped\n",
+      stderr: "forget: line 6: ben has been wiped for good\n",
+    }
+  })
+}
+
+test "a wiped device takes no orders, and its name stays used" with scenarios {
+  start = "devices a b\napply b cv ada x\nretire a b\nsettle\nretire a b\n"
+  order = each(
+    "letter b l ada x",
+    "note b n cv x",
+    "forget b ada",
+    "report b",
+    "join b c",
+    "retire b a",
+    "roster b",
+  )
+  with_tool(() => {
+    expect run_command("", input: start + order)
+      == CommandResult { exit_code: 1, stderr: "forget: line 6: b has been wiped for good\n" }
+    expect run_command("", input: "{start}crash b\n{order}").stderr
+      == "forget: line 7: b has crashed, and has been wiped for good\n"
+    expect run_command("", input: start + "join a b").stderr
+      == "forget: line 6: 'b' is registered twice\n"
+  })
+}
+
+test "two devices that retire each other are both wiped, queues and all" with scenarios {
+  script = """
+    devices a b c
+    offline c
+    apply a cv ada Hello
+    apply b cv2 bob Hello
+    retire a b
+    retire b a
+    settle
+    replay
+    offline a
+    show a
+    show b
+    offline b
+    online c
+    online a
+    settle
+    roster c
+    show c
+    """
+
+  with_tool(() => {
+    expect run_command("", input: script).stdout.lines()[1..] == [
+      "a (wiped) holds 0 records",
+      "b (wiped) holds 0 records",
+      "c knows of 3 devices",
+      "  a: wiped",
+      "  b: wiped",
+      "  c: in service",
+      "c holds 0 records",
+    ]
+  })
+}
+
+test "a closed erasure names each retired device, in the order of the script" with scenarios {
+  script = """
+    devices office ben
+    apply office cv ada Hello
+    join ben dan
+    join office ana
+    settle
+    offline dan
+    offline ana
+    retire office ana
+    retire office dan
+    forget office ada
+    settle
+    report office
+    """
+
+  expect_output(script, """
+    office knows of 1 erasure
+      marker {first_id} (ada): closed, but not confirmed by dan (retired), ana (retired)
+        erased letter cv
     """)
 }

@@ -42,7 +42,8 @@ pub spec fn Message.marks(self, candidate: CandidateId) -> Bool {
   }
 }
 
-pub type Status = complete | waiting_for(List<DeviceId>)
+// An erasure is closed if only retired devices haven't confirmed it.
+pub type Status = complete | waiting_for(List<DeviceId>) | closed(unconfirmed: List<DeviceId>)
 
 pub type Node {
   // These are on the disk.
@@ -210,13 +211,17 @@ pub fn Node.new(id: DeviceId, device_count: Size) -> Node {
   }
 }
 
+pub fn Node.is_wiped(self) -> Bool { @roster.standing_of(@id) == :wiped }
+
 // Whether the device keeps the other supplied with records.
 fn is_peer(roster: Roster, device: DeviceId, other: DeviceId) -> Bool {
-  other != device and roster.knows(other)
+  other != device and roster.knows(other) and roster.standing_of(other) == :in_service
 }
 
-// Stores a new record, and queues it for every other device.
+// Stores a new record, and queues it for every other device in service.
 pub fn Node.write(edit self, draft: Draft) -> RecordId {
+  require not @is_wiped()
+
   claim if succeeds {
     @store.records[result].is_scrubbed_from(drafts.compose(old @store, result, draft), @forgotten)
   }
@@ -359,20 +364,34 @@ pub fn Node.knows_confirmed(self, candidate: CandidateId, device: DeviceId) -> B
   @confirmations.has(Confirmation { candidate, device })
 }
 
+// Being wiped counts as confirming every erasure, past and future.
+pub spec fn Node.awaits(self, candidate: CandidateId, device: DeviceId) -> Bool {
+  @roster.knows(device)
+    and @roster.standing_of(device) != :wiped
+    and not @confirmations.has(Confirmation { candidate, device })
+}
+
 pub fn Node.status(self, candidate: CandidateId) -> Status {
-  claim (result is :complete) == every device: DeviceId {
-    if @roster.knows(device) { @confirmations.has(Confirmation { candidate, device }) }
+  claim (result is :complete) == every device: DeviceId { not @awaits(candidate, device) }
+  claim (result is :waiting_for(_)) == any device: DeviceId {
+    @awaits(candidate, device) and @roster.standing_of(device) == :in_service
   }
 
-  claim if result is :waiting_for(devices) {
-    every device: DeviceId {
-      devices.has(device)
-        == (@roster.knows(device) and not @confirmations.has(Confirmation { candidate, device }))
-    }
+  claim if result is :waiting_for(devices) | :closed(devices) {
+    every device: DeviceId { devices.has(device) == @awaits(candidate, device) }
   }
 
-  outstanding = @roster.devices().filter(device => not @knows_confirmed(candidate, device))
-  if outstanding.is_empty() { :complete } else { :waiting_for(outstanding) }
+  outstanding = @roster.devices().filter(device => {
+    @roster.standing_of(device) != :wiped and not @knows_confirmed(candidate, device)
+  })
+
+  if outstanding.is_empty() {
+    :complete
+  } else if outstanding.all(device => @roster.standing_of(device) == :retired) {
+    :closed(outstanding)
+  } else {
+    :waiting_for(outstanding)
+  }
 }
 
 fn Node.marker_for(self, candidate: CandidateId) -> Marker {
@@ -473,6 +492,7 @@ pub fn Node.receive(edit self, sender: DeviceId, message: Message) -> Message? {
   claim if result is some(answer) { @stands_behind(answer) and answer is not :record(_) }
 
   match message {
+    :record(_) if @is_wiped() => none
     :record(record) => {
       @store.add(record, @forgotten)
       :record_stored(record.id)
@@ -537,7 +557,12 @@ fn Node.learn(edit self, sender: DeviceId, marker: Marker) {
 // of its author, nor another's confirmation before it has heard of the devices that that one set
 // up.
 pub fn Node.hear(edit self, sender: DeviceId, heard: Roster) {
-  if not @roster.covers(heard) { @adopt(@roster.merged(heard)) }
+  if not @roster.covers(heard) {
+    merged = @roster.merged(heard)
+    is_due_to_be_wiped = merged.standing_of(@id) == :retired
+    @adopt(if is_due_to_be_wiped { merged.with_standing(@id, :wiped) } else { merged })
+  }
+
   if heard.covers(@roster) { @is_roster_untold[sender] = false }
 }
 
@@ -549,12 +574,21 @@ fn Node.adopt(edit self, take roster: Roster) {
   @untold.grow_to(size, @forgotten)
   @is_roster_untold = List.filled(size, true)
 
+  is_wiped = @roster.standing_of(@id) == :wiped
+  if is_wiped { @store = Shelf() }
+  for device, edit queue in @queues {
+    if is_wiped or not is_peer(@roster, @id, device) {
+      queue = Shelf()
+    } else if not before.knows(device) {
+      for id, record in @store.records {
+        if id.author == @id { queue.add(record, @forgotten) }
+      }
+    }
+  }
+
   for device in 0..size {
     if before.knows(device) { continue }
     sponsor = @roster.sponsor_of(device) else continue
-    for id, record in @store.records {
-      if id.author == @id { @queues[device].add(record, @forgotten) }
-    }
 
     // If the sponsor had set this one up before it got a marker, then news of that would have come
     // with its confirmation. So this one started with the marker, and clean.
@@ -567,8 +601,16 @@ fn Node.adopt(edit self, take roster: Roster) {
   }
 }
 
+pub fn Node.retire(edit self, device: DeviceId) {
+  require device != @id and @roster.knows(device)
+
+  if @roster.standing_of(device) == :in_service { @adopt(@roster.with_standing(device, :retired)) }
+}
+
 // Sets up a new device from this one's disk, and returns it.
 pub fn Node.set_up(edit self, newcomer: DeviceId) -> Node {
+  require not @is_wiped()
+
   @adopt(@roster.with_newcomer(newcomer, sponsor: @id))
   @queues[newcomer] = Shelf()
 

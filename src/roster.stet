@@ -3,9 +3,23 @@
 // the start.
 import ./records { DeviceId }
 
+// A device is wiped once it has heard that it's retired. It only moves down this list.
+pub table Standing | label: Str {
+  in_service       | "in service"
+  retired          | "retired"
+  wiped            | "wiped"
+}
+
+fn Standing.is_before(self, other: Standing) -> Bool { Int(self) < Int(other) }
+
+fn later_of(a: Standing, b: Standing) -> Standing {
+  if a.is_before(b) { b } else { a }
+}
+
 pub type Roster {
   founder_count: Size,  // The devices that were registered at the start, which all know each other.
   sponsors: List<DeviceId?> = [],  // For each later device that it has heard of, who set that up.
+  standings: List<Standing> = [],  // Any device past the end is in service.
 }
   // No device is heard of before the one that set it up.
   claim every device, sponsor in @sponsors {
@@ -27,6 +41,10 @@ pub fn Roster.knows(self, device: DeviceId) -> Bool {
   device < @founder_count or @sponsor_of(device) is not none
 }
 
+pub fn Roster.standing_of(self, device: DeviceId) -> Standing {
+  if device < @standings.size { @standings[device] } else { :in_service }
+}
+
 // Returns the devices in the order in which they were registered.
 pub fn Roster.devices(self) -> List<DeviceId> {
   claim every device: DeviceId { result.has(device) == @knows(device) }
@@ -42,6 +60,10 @@ pub fn Roster.covers(self, other: Roster) -> Bool {
     if other.knows(device) and not @knows(device) { return false }
   }
 
+  for device in 0..other.standings.size {
+    if @standing_of(device).is_before(other.standing_of(device)) { return false }
+  }
+
   true
 }
 
@@ -50,6 +72,9 @@ pub fn Roster.merged(self, other: Roster) -> Roster {
   Roster {
     founder_count: max(@founder_count, other.founder_count),
     sponsors: List.filled_by(size, device => @sponsor_of(device) else other.sponsor_of(device)),
+    standings: List.filled_by(max(@standings.size, other.standings.size), device => {
+      later_of(@standing_of(device), other.standing_of(device))
+    }),
   }
 }
 
@@ -60,4 +85,13 @@ pub fn Roster.with_newcomer(self, newcomer: DeviceId, sponsor: DeviceId) -> Rost
   sponsors.grow_to(newcomer, none)
   sponsors.push(sponsor)
   Roster { ..self, sponsors }
+}
+
+pub fn Roster.with_standing(self, device: DeviceId, standing: Standing) -> Roster {
+  require @knows(device) and @standing_of(device).is_before(standing)
+
+  var standings = @standings
+  standings.grow_to(device + 1, :in_service)
+  standings[device] = standing
+  Roster { ..self, standings }
 }

@@ -14,3 +14,12 @@ test "rosters merge to the same one in either order, which covers both" {
   expect both == second.merged(first) and both == both.merged(first)
   expect both.covers(first) and both.covers(second) and not first.covers(both)
 }
+
+test "old news doesn't put a device back in service" {
+  retired = Roster(3).with_standing(1, :retired)
+  wiped = retired.with_standing(1, :wiped)
+  expect retired.merged(Roster(3)) == retired and not Roster(3).covers(retired)
+  expect wiped.merged(retired) == wiped and retired.merged(wiped) == wiped
+  expect wiped.covers(retired) and not retired.covers(wiped)
+  expect wiped.standing_of(each(0, 2)) == :in_service
+}

@@ -4,7 +4,7 @@ import ./drafts { Citation, Draft, Refusal, Writing }
 import ./names { Names }
 import ./records { CandidateId, DeviceId }
 import ./script { Action, Content, Mistake, Step, Wording }
-import ./simulator { Crashed, Simulator }
+import ./simulator { Crashed, Simulator, Wiped }
 import ./views
 
 pub type Runner {
@@ -32,6 +32,11 @@ pub fn Runner.perform(edit self, step: Step) -> List<Text> {
       match e {
         Mistake(mistake) => fail mistake
         Crashed(_) => fail Mistake { message: "{device} has crashed, and needs a restart" }
+        Wiped(wiped) => {
+          is_running = @simulator.conditions[wiped.device].is_running
+          also = if is_running { "" } else { "crashed, and has " }
+          fail Mistake { message: "{device} has {also}been wiped for good" }
+        }
         Refusal(refusal) => fail Mistake { message: @explain(refusal, device) }
       }
     }
@@ -67,12 +72,13 @@ fn Runner.act(edit self, device: DeviceId, action: Action) -> List<Text> {
       @simulator.join(device)
       @names.add_device(newcomer)
     }
+    :retire(retiree) => @retire(device, @names.device(retiree))
     :report => {
-      @simulator.check_running(device)
+      @simulator.check_usable(device)
       return views.report_lines(@simulator.cluster, device, @names)
     }
     :roster => {
-      @simulator.check_running(device)
+      @simulator.check_usable(device)
       return views.roster_lines(@simulator.cluster.nodes[device], @names)
     }
   }
@@ -114,6 +120,17 @@ fn Runner.forget(edit self, device: DeviceId, candidate: Str) {
     @simulator.forget(device, id)
     @given_up.add(id)
   }
+}
+
+fn Runner.retire(edit self, device: DeviceId, retiree: DeviceId) {
+  @simulator.check_usable(device)
+  name = @names.device_name(device)
+  if retiree == device { fail Mistake { message: "{name} can't retire itself" } }
+  if not @simulator.cluster.nodes[device].roster.knows(retiree) {
+    fail Mistake { message: "{name} hasn't heard of {@names.device_name(retiree)}" }
+  }
+
+  @simulator.retire(device, retiree)
 }
 
 fn Runner.resolve(self, wording: Wording) -> Writing {

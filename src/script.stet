@@ -18,6 +18,7 @@ pub type Action =
   | write(record: Text, Content)
   | forget(candidate: Text)
   | join(newcomer: Text)
+  | retire(retiree: Text)
   | offline
   | online
   | crash
@@ -45,6 +46,7 @@ table Verb  | operands: Str {
   shortlist | "DEVICE RECORD SOURCES TEXT [SOURCES TEXT]..."
   forget    | "DEVICE CANDIDATE"
   join      | "DEVICE NEW"
+  retire    | "DEVICE OLD"
   offline   | "DEVICE"
   online    | "DEVICE"
   crash     | "DEVICE"
@@ -92,6 +94,7 @@ fn parse_step(verb: Verb, operands: [Text]) -> Step? {
     }
     (:forget, [device, candidate]) => :on(device, :forget(candidate))
     (:join, [device, newcomer]) => :on(device, :join(parse_name(newcomer)))
+    (:retire, [device, retiree]) => :on(device, :retire(retiree))
     (:offline, [device]) => :on(device, :offline)
     (:online, [device]) => :on(device, :online)
     (:crash, [device]) => :on(device, :crash)

@@ -25,6 +25,8 @@ pub data Condition { is_online: Bool = true, is_running: Bool = true }
 
 pub data Crashed { device: DeviceId }
 
+pub data Wiped { device: DeviceId }
+
 data Flight { due: Int, packet: PacketId }
 
 pub type Simulator {
@@ -43,24 +45,30 @@ pub fn Simulator.new(device_count: Size, take rng: random.Rng) -> Simulator {
   Simulator { cluster: Cluster(device_count), conditions, rng }
 }
 
-pub fn Simulator.check_running(self, device: DeviceId) {
+pub fn Simulator.check_usable(self, device: DeviceId) {
+  if @cluster.nodes[device].is_wiped() { fail Wiped { device } }
   if not @conditions[device].is_running { fail Crashed { device } }
 }
 
 pub fn Simulator.write(edit self, device: DeviceId, draft: Draft) -> RecordId {
-  @check_running(device)
+  @check_usable(device)
   @cluster.write(device, draft)
 }
 
 pub fn Simulator.forget(edit self, device: DeviceId, candidate: CandidateId) {
-  @check_running(device)
+  @check_usable(device)
   @cluster.forget(device, candidate)
 }
 
 pub fn Simulator.join(edit self, sponsor: DeviceId) {
-  @check_running(sponsor)
+  @check_usable(sponsor)
   @cluster.join(sponsor)
   @conditions.push(Condition {})
+}
+
+pub fn Simulator.retire(edit self, device: DeviceId, retiree: DeviceId) {
+  @check_usable(device)
+  @cluster.retire(device, retiree)
 }
 
 pub fn Simulator.set_online(edit self, device: DeviceId, is_online: Bool) {

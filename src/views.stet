@@ -3,6 +3,7 @@ import ./cluster { Cluster }
 import ./names { Names }
 import ./node { Node, Status }
 import ./records { CandidateId, DeviceId, Passage, Record, Source }
+import ./roster { Roster }
 import ./simulator { Condition, Tally }
 
 pub fn tally_line(tally: Tally) -> Text {
@@ -26,7 +27,7 @@ pub fn report_lines(cluster: Cluster, device: DeviceId, names: Names) -> List<Te
     }
 
     status = cluster.status(device, candidate)
-    lines.push("  {marker_label(candidate, names)}: {status_phrase(status, names)}")
+    lines.push("  {marker_label(candidate, names)}: {status_phrase(status, node.roster, names)}")
     for source in sources {
       record = node.store.records[source.record]
       lines.push("    erased {passage_label(record, source.position, names)}")
@@ -128,24 +129,36 @@ fn list_under(
   }
 }
 
-fn status_phrase(status: Status, names: Names) -> Text {
+fn status_phrase(status: Status, roster: Roster, names: Names) -> Text {
   match status {
     :complete => "complete, confirmed by every device"
-    :waiting_for(devices) => {
-      "incomplete, waiting for {devices.map(device => names.device_name(device)).join(", ")}"
-    }
+    :waiting_for(devices) => "incomplete, waiting for {devices_phrase(devices, roster, names)}"
+    :closed(devices) => "closed, but not confirmed by {devices_phrase(devices, roster, names)}"
   }
+}
+
+fn devices_phrase(devices: [DeviceId], roster: Roster, names: Names) -> Text {
+  tagged = devices.map(device => {
+    tag = if roster.standing_of(device) == :retired { " (retired)" } else { "" }
+    "{names.device_name(device)}{tag}"
+  })
+
+  tagged.join(", ")
 }
 
 pub fn roster_lines(node: Node, names: Names) -> List<Text> {
   devices = node.roster.devices()
   heading = "{names.device_name(node.id)} knows of {devices.size.with_noun("device")}"
-  [heading] + devices.map(device => "  {names.device_name(device)}: in service")
+  [heading] + devices.map(device => {
+    "  {names.device_name(device)}: {node.roster.standing_of(device).label}"
+  })
 }
 
 // Lists everything on the device's disk, including each queued copy of a record.
 pub fn disk_lines(node: Node, condition: Condition, names: Names) -> List<Text> {
-  state = if not condition.is_running {
+  state = if node.is_wiped() {
+    " (wiped)"
+  } else if not condition.is_running {
     " (crashed)"
   } else if condition.is_online {
     ""
