@@ -792,3 +792,109 @@ test "a closed erasure names each retired device, in the order of the script" wi
         erased letter cv
     """)
 }
+
+test "a retired device's record is passed on to one that missed it" with scenarios {
+  script = """
+    devices office ben cleo
+    offline cleo
+    apply ben cv ada "I write compilers"
+    settle
+    retire office ben
+    settle
+    crash ben
+    online cleo
+    settle
+    show cleo
+    forget cleo ada
+    settle
+    report office
+    show ben
+    """
+
+  expect_output(script, """
+    cleo holds 1 record
+      letter cv: "I write compilers"
+    office knows of 1 erasure
+      marker {first_id} (ada): complete, confirmed by every device
+        erased letter cv
+    ben (wiped) holds 0 records
+    """)
+}
+
+test "a retired device's record is passed on even if it comes after the news" with scenarios {
+  script = """
+    devices office ben cleo
+    offline cleo
+    apply ben cv ada Hello
+    run 2
+    offline ben
+    retire office ben
+    settle
+    show office
+    """
+
+  expect_output(script, """
+    ran 2 ticks: 1 packet sent, 0 lost, 0 replayed, 0 crashes
+    office holds 1 record
+      letter cv: "Hello"
+      queued for cleo:
+        letter cv: "Hello"
+    """)
+}
+
+test "a new device passes on a retired one's records, without forgotten text" with scenarios {
+  script = """
+    devices office ben cleo
+    offline cleo
+    apply ben cv ada Secret
+    apply ben cv2 bob Hello
+    settle
+    retire office ben
+    apply office cv3 cyd Also
+    forget office ada
+    join office dan
+    offline office
+    offline ben
+    show dan
+    retire dan office
+    online cleo
+    settle
+    show cleo
+    """
+
+  expect_output(script, """
+    dan holds 3 records
+      letter cv: [erased]
+      letter cv2: "Hello"
+      letter cv3: "Also"
+      queued for cleo:
+        letter cv: [erased]
+        letter cv2: "Hello"
+    cleo holds 3 records
+      letter cv: [erased]
+      letter cv2: "Hello"
+      letter cv3: "Also"
+    """)
+}
+
+test "a device that joins later gets a wiped device's records from any other" with scenarios {
+  script = """
+    devices office ben cleo
+    offline cleo
+    apply ben cv ada Hello
+    settle
+    retire office ben
+    settle
+    join cleo dan
+    settle
+    show dan
+    """
+
+  // Dan passes it on in turn, to Cleo, who is still offline.
+  expect_output(script, """
+    dan holds 1 record
+      letter cv: "Hello"
+      queued for cleo:
+        letter cv: "Hello"
+    """)
+}

@@ -218,6 +218,13 @@ fn is_peer(roster: Roster, device: DeviceId, other: DeviceId) -> Bool {
   other != device and roster.knows(other) and roster.standing_of(other) == :in_service
 }
 
+// Whether it's up to the device to get the record to the other, if it has it. A record travels from
+// its author, and once that's retired, from anyone.
+fn owes(roster: Roster, device: DeviceId, other: DeviceId, id: RecordId) -> Bool {
+  is_peer(roster, device, other)
+    and (id.author == device or roster.standing_of(id.author) != :in_service)
+}
+
 // Stores a new record, and queues it for every other device in service.
 pub fn Node.write(edit self, draft: Draft) -> RecordId {
   require not @is_wiped()
@@ -494,7 +501,15 @@ pub fn Node.receive(edit self, sender: DeviceId, message: Message) -> Message? {
   match message {
     :record(_) if @is_wiped() => none
     :record(record) => {
-      @store.add(record, @forgotten)
+      if not @store.records.has(record.id) {
+        @store.add(record, @forgotten)
+        for peer, edit queue in @queues {
+          if peer != sender and owes(@roster, @id, peer, record.id) {
+            queue.add(record, @forgotten)
+          }
+        }
+      }
+
       :record_stored(record.id)
     }
     :record_stored(id) => {
@@ -579,9 +594,11 @@ fn Node.adopt(edit self, take roster: Roster) {
   for device, edit queue in @queues {
     if is_wiped or not is_peer(@roster, @id, device) {
       queue = Shelf()
-    } else if not before.knows(device) {
+    } else {
       for id, record in @store.records {
-        if id.author == @id { queue.add(record, @forgotten) }
+        if owes(@roster, @id, device, id) and not owes(before, @id, device, id) {
+          queue.add(record, @forgotten)
+        }
       }
     }
   }
@@ -622,11 +639,13 @@ pub fn Node.set_up(edit self, newcomer: DeviceId) -> Node {
     tell_everyone(edit @untold, candidate)
   }
 
+  // The newcomer has heard of the same retirements, so it passes those devices' records on too.
+  queues = @queues.map(queue => queue.copy_without(@id, @forgotten))
   Node {
     id: newcomer,
     roster: @roster,
     store,
-    queues: List.filled(@queues.size, Shelf()),
+    queues,
     forgotten: @forgotten,
     confirmations: @confirmations,
     untold: List.filled(@queues.size, @forgotten),

@@ -1,5 +1,5 @@
 // A collection of records. A device has one for its store, and one for each peer's queued messages.
-import ./records { CandidateId, Passage, Record, RecordId, Source }
+import ./records { CandidateId, DeviceId, Passage, Record, RecordId, Source }
 
 pub type Shelf { pub readonly records: Map<RecordId, Record> }
   claim every id, record in @records { record.id == id }
@@ -54,4 +54,17 @@ pub fn Shelf.scrub(edit self, forgotten: Set<CandidateId>) {
   claim every id, _ in @records { (old @records).has(id) }
 
   for _, edit record in @records { record.scrub(forgotten) }
+}
+
+// Returns a scrubbed copy of all but one author's records.
+pub fn Shelf.copy_without(self, author: DeviceId, forgotten: Set<CandidateId>) -> Shelf {
+  claim every id: RecordId {
+    result.records.has(id) == (@records.has(id) and id.author != author)
+  }
+
+  claim every id, record in result.records { record.is_scrubbed_from(@records[id], forgotten) }
+
+  var shelf = Shelf { records: @records.filter((id, _) => id.author != author) }
+  shelf.scrub(forgotten)
+  shelf
 }
