@@ -2,11 +2,14 @@
 // of everything and no network. The model finds what's derived from whom by following sources back
 // to the letters, and never looks at the candidates that a passage carries.
 import random
+import ./cluster { Packet }
 import ./drafts { Citation, Draft, Writing }
+import ./node { Node }
 import ./records { Body, CandidateId, DeviceId, Record, RecordId, Source }
 import ./simulator { Condition, Faults, Simulator }
 
-const device_count = 3
+const founder_count = 3
+const max_devices = 6
 const people = 3
 
 // A passage as it was written.
@@ -19,11 +22,14 @@ type History {
   written: Map<RecordId, List<Written>> = Map(),
   asked: Set<CandidateId> = Set(),
   completed: Set<CandidateId> = Set(),
+  reported_complete: Set<(DeviceId, CandidateId)> = Set(),
+  retired: Set<DeviceId> = Set(),
+  wiped: Set<DeviceId> = Set(),
 }
 
 fn History.new(seed: u64) -> History {
   var rng = random.stream(seed, 0)
-  var simulator = Simulator(device_count, random.stream(seed, 1))
+  var simulator = Simulator(founder_count, random.stream(seed, 1))
   simulator.faults = Faults {
     delay: [0, 3, 30][rng.below(3)],
     loss: [0, 20, 60][rng.below(3)],
@@ -34,6 +40,8 @@ fn History.new(seed: u64) -> History {
   current_ids = List.filled_by(people, _ => CandidateId(rng.next()))
   History { simulator, rng, current_ids }
 }
+
+fn History.device_count(self) -> Size { @simulator.conditions.size }
 
 fn History.origins(self, passage: Written) -> Set<CandidateId> {
   if passage.letter_from is some(candidate) { return Set.of([candidate]) }
@@ -99,27 +107,73 @@ fn History.write_shortlist(edit self, device: DeviceId) {
   if not entries.is_empty() { @write(device, :shortlist(entries), passages) }
 }
 
-// Each record or marker that gets through is answered, which shows that it was really delivered.
+// Each record or piece of news that gets through is answered, which shows that it was really
+// delivered. But a wiped device doesn't answer a record, and this replay may wipe one at any point.
 fn History.replay(edit self) {
-  answers_due = @simulator.cluster.packets.count(packet => {
-    @simulator.conditions[packet.to] == Condition {} and packet.message is :record(_) | :marker(_)
+  due = @simulator.cluster.packets.keys().filter(packet => {
+    is_answered = packet.message is :record(_) | :marker(_) | :roster
+    is_answered and @simulator.conditions[packet.to] == Condition {}
   })
 
-  expect @simulator.replay_everything().sent == answers_due
+  most = due.size - due.count(packet => @is_refused(packet))
+  answers = @simulator.replay_everything().sent
+  least = due.size - due.count(packet => @is_refused(packet))
+  expect least <= answers <= most
+}
+
+fn History.is_refused(self, packet: Packet) -> Bool {
+  packet.message is :record(_) and @simulator.cluster.nodes[packet.to].is_wiped()
+}
+
+fn History.settle(edit self) {
+  _ = @simulator.settle()
+  for node in @simulator.cluster.nodes {
+    if not node.is_wiped() { @check_agreement(node) }
+  }
+}
+
+// If all the devices that this one has in service can be reached, then they agree with it.
+fn History.check_agreement(self, node: Node) {
+  in_service =
+    node.roster.devices().filter(device => node.roster.standing_of(device) == :in_service)
+  if in_service.any(device => @simulator.conditions[device] != Condition {}) { return }
+  for device in in_service {
+    other = @simulator.cluster.nodes[device]
+    expect Set.of(other.store.records.keys()) == Set.of(node.store.records.keys())
+    expect other.forgotten == node.forgotten
+    expect other.queues.all(queue => queue.records.is_empty())
+    expect other.forgotten.all(candidate => other.status(candidate) is :complete | :closed(_))
+  }
+}
+
+// Sets up a device or retires one, which is often lost at the same moment.
+fn History.change_devices(edit self) {
+  device = @rng.below(@device_count())
+  if @wiped.has(device) or not @simulator.conditions[device].is_running { return }
+  known = @simulator.cluster.nodes[device].roster.devices()
+  other = known[@rng.below(known.size)]
+  if @device_count() < max_devices and @rng.chance(0.6) {
+    @simulator.join(device)
+  } else if other != device {
+    @retired.add(other)
+    @simulator.retire(device, other)
+    if @rng.chance(0.5) { @simulator.set_online(other, false) }
+  }
 }
 
 fn History.step(edit self) {
-  device = @rng.below(device_count)
+  device = @rng.below(@device_count())
   person = @rng.below(people)
   condition = @simulator.conditions[device]
   has_records = not @simulator.cluster.nodes[device].store.records.is_empty()
   match @rng.below(30) {
     0..=9 => _ = @simulator.run(@rng.between(1, 3))
-    10 => _ = @simulator.settle()
+    10 => @settle()
     11 => @replay()
     12..=13 => @simulator.set_online(device, not condition.is_online)
     _ if not condition.is_running => @simulator.restart(device)
     14 => @simulator.crash(device)
+    _ if @wiped.has(device) => {}
     15..=16 => {
       @asked.add(@current_ids[person])
       @simulator.forget(device, @current_ids[person])
@@ -160,32 +214,48 @@ fn History.check_copy(self, record: Record, gone: Set<CandidateId>) {
 
 fn History.check(edit self) {
   for candidate in @asked {
-    for device in 0..device_count {
-      if @simulator.cluster.status(device, candidate) is :complete { @completed.add(candidate) }
+    for device in 0..@device_count() {
+      if @simulator.cluster.status(device, candidate) is :complete {
+        @completed.add(candidate)
+        @reported_complete.add((device, candidate))
+      } else {
+        expect not @reported_complete.has((device, candidate))
+      }
     }
   }
 
   for node in @simulator.cluster.nodes {
+    if node.is_wiped() { @wiped.add(node.id) }
     for shelf in [node.store] + node.queues {
       for _, record in shelf.records { @check_copy(record, @completed) }
+      if @wiped.has(node.id) { expect shelf.records.is_empty() }
     }
+  }
+
+  expect @retired.has_all(@wiped)
+}
+
+fn History.reach_only(edit self, is_reached: fn(DeviceId) -> Bool) {
+  for device in 0..@device_count() {
+    @simulator.set_online(device, is_reached(device))
+    if not @simulator.conditions[device].is_running { @simulator.restart(device) }
   }
 }
 
 fn History.check_ending(edit self) {
-  for device in 0..device_count {
-    @simulator.set_online(device, true)
-    if not @simulator.conditions[device].is_running { @simulator.restart(device) }
-  }
-
-  _ = @simulator.settle()
-  for node in @simulator.cluster.nodes {
-    expect @asked.all(candidate => node.status(candidate) is :complete)
-    expect node.store.records.size == @written.size
-    expect node.queues.all(queue => queue.records.is_empty())
-  }
-
+  @reach_only(_ => true)
+  @settle()
   @check()
+  expect @wiped == @retired
+  for node in @simulator.cluster.nodes {
+    expect node.roster.devices().size == @device_count()
+    expect @asked.all(candidate => node.status(candidate) is :complete)
+    expect node.queues.all(queue => queue.records.is_empty())
+    if not @retired.has(node.id) {
+      expect @written.all((id, _) => node.store.records.has(id) or @retired.has(id.author))
+    }
+  }
+
   @replay()
   @check()
 }
@@ -196,6 +266,25 @@ test "whatever goes wrong, just what's derived from those who asked is erased" (
   for _ in 0..80 {
     history.step()
     history.check()
+  }
+
+  history.check_ending()
+}
+
+test "the same goes while devices join, are retired and are lost" (seed: u64) {
+  set_time_limit(120s)
+  var history = History(seed)
+  for _ in 0..60 {
+    if history.rng.chance(0.12) { history.change_devices() } else { history.step() }
+    history.check()
+
+    // From here, the retired devices might never be seen again.
+    if history.rng.chance(0.05) {
+      var branch = copy history
+      branch.reach_only(device => not history.retired.has(device))
+      branch.settle()
+      branch.check()
+    }
   }
 
   history.check_ending()
