@@ -50,7 +50,7 @@ pub type Cluster {
   // has its text unless one of them asked to be forgotten.
   claim every node in @nodes { holds_true_copies(node, @history, @requests) }
   claim every packet in @packets {
-    if packet.message is :record(record) { is_true_copy(record, @history, @requests) }
+    if packet.message is :record(record, _) { is_true_copy(record, @history, @requests) }
   }
 
   // A device that has confirmed holds nothing derived from the candidate, however many steps away.
@@ -77,7 +77,7 @@ pub type Cluster {
   // Nor does it send any.
   claim every method {
     every packet in @packets {
-      if not (old @packets).has(packet) and packet.message is :record(record) {
+      if not (old @packets).has(packet) and packet.message is :record(record, _) {
         @nodes.get(packet.from) is some(sender) and every candidate in sender.forgotten {
           not has_derived_text(record, candidate, @history)
         }
@@ -323,7 +323,7 @@ pub fn Cluster.send(edit self, from: DeviceId, to: DeviceId) -> List<PacketId> {
   // Even a packet that's sent again has nothing derived from anyone whose marker the sender has.
   claim every id in result {
     id < @packets.size
-      and if @packets.key_at(id).message is :record(record) {
+      and if @packets.key_at(id).message is :record(record, _) {
         every candidate in @nodes[from].forgotten {
           not has_derived_text(record, candidate, @history)
         }

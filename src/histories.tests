@@ -111,7 +111,7 @@ fn History.write_shortlist(edit self, device: DeviceId) {
 // delivered. But a wiped device doesn't answer a record, and this replay may wipe one at any point.
 fn History.replay(edit self) {
   due = @simulator.cluster.packets.keys().filter(packet => {
-    is_answered = packet.message is :record(_) | :marker(_) | :roster
+    is_answered = packet.message is :record(_, _) | :marker(_) | :roster
     is_answered and @simulator.conditions[packet.to] == Condition {}
   })
 
@@ -122,7 +122,7 @@ fn History.replay(edit self) {
 }
 
 fn History.is_refused(self, packet: Packet) -> Bool {
-  packet.message is :record(_) and @simulator.cluster.nodes[packet.to].is_wiped()
+  packet.message is :record(_, _) and @simulator.cluster.nodes[packet.to].is_wiped()
 }
 
 fn History.settle(edit self) {
@@ -139,7 +139,7 @@ fn History.check_agreement(self, node: Node) {
   if in_service.any(device => @simulator.conditions[device] != Condition {}) { return }
   for device in in_service {
     other = @simulator.cluster.nodes[device]
-    expect Set.of(other.store.records.keys()) == Set.of(node.store.records.keys())
+    expect other.store == node.store
     expect other.forgotten == node.forgotten
     expect other.queues.all(queue => queue.records.is_empty())
     expect other.forgotten.all(candidate => other.status(candidate) is :complete | :closed(_))
@@ -287,5 +287,28 @@ test "the same goes while devices join, are retired and are lost" (seed: u64) {
     }
   }
 
+  history.check_ending()
+}
+
+test "the devices in service agree, however little of a request left a lost laptop" (seed: u64) {
+  set_time_limit(120s)
+  var history = History(seed)
+  history.reach_only(device => device != 1)
+  for candidate in copy history.current_ids { history.write_letter(0, candidate) }
+  history.settle()
+  (writing, written) = history.pick_writing(0, false)
+  history.write(0, :note(writing), [written])
+  history.settle()
+
+  // Device 2 has the text, and device 1 gets some of what's sent after the request.
+  history.reach_only(device => device != 2)
+  history.asked.add(history.current_ids[0])
+  history.simulator.forget(0, history.current_ids[0])
+  _ = history.simulator.run(history.rng.between(1, 6))
+
+  history.reach_only(device => device != 0)
+  history.retired.add(0)
+  history.simulator.retire(history.rng.between(1, 2), 0)
+  history.settle()
   history.check_ending()
 }

@@ -898,3 +898,40 @@ test "a device that joins later gets a wiped device's records from any other" wi
         letter cv: "Hello"
     """)
 }
+
+test "a request survives if just an erased record left the lost laptop" with scenarios {
+  input = """
+    devices office ben cleo
+    offline office
+    apply ben cv ada Secret
+    settle
+    offline cleo
+    online office
+    forget ben ada
+    faults loss 50
+    run 4
+    offline ben
+    online cleo
+    settle
+    show office
+    report office
+    retire office ben
+    settle
+    show cleo
+    report cleo
+    """
+
+  // With this seed, the marker is lost and the erased letter gets through.
+  with_tool(() => {
+    expect run_command("--seed 2", input: input).stdout.lines()[1..] == [
+      `office holds 1 record`,
+      `  letter cv: [erased]`,
+      `office knows of 0 erasures`,
+      `cleo holds 1 record`,
+      `  letter cv: [erased]`,
+      `cleo knows of 1 erasure`,
+      `  marker 8b55c6610d34bec5 (ada): closed, but not confirmed by ben (retired)`,
+      `    erased letter cv`,
+    ]
+  })
+}

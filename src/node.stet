@@ -17,7 +17,7 @@ pub proof fn marker_holds_only_ids(a: Marker, b: Marker) {
 
 // Every message travels with its sender's roster, so the last two need nothing of their own.
 pub type Message =
-  | record(Record)
+  | record(Record, erased_for: List<CandidateId>)
   | record_stored(RecordId)
   | marker(Marker)
   | marker_stored(Marker)
@@ -31,14 +31,14 @@ pub spec fn Message.reports(self, confirmation: Confirmation) -> Bool {
     :marker(marker) | :marker_stored(marker) => {
       marker.candidate == confirmation.candidate and marker.confirmed_by.has(confirmation.device)
     }
-    :record(_) | :record_stored(_) | :roster | :roster_stored => false
+    :record(_, _) | :record_stored(_) | :roster | :roster_stored => false
   }
 }
 
 pub spec fn Message.marks(self, candidate: CandidateId) -> Bool {
   match self {
     :marker(marker) | :marker_stored(marker) => marker.candidate == candidate
-    :record(_) | :record_stored(_) | :roster | :roster_stored => false
+    :record(_, _) | :record_stored(_) | :roster | :roster_stored => false
   }
 }
 
@@ -56,6 +56,9 @@ pub type Node {
   pub readonly next_serial: Size = 0,
   // These are kept for good, since an old packet can turn up at any time.
   pub readonly forgotten: Set<CandidateId> = Set(),
+  // The requests that it knows of, oldest first, by their markers or by the records that they
+  // erased.
+  pub readonly overheard: Set<CandidateId> = Set(),
   pub readonly confirmations: Set<Confirmation> = Set(),
   // For each device on the roster, the erasures about which it may know less than this one does.
   untold: List<Set<CandidateId>>,
@@ -270,6 +273,7 @@ pub fn Node.write(edit self, draft: Draft) -> RecordId {
 pub fn Node.forget(edit self, candidate: CandidateId) {
   claim @forgotten.has(candidate)
 
+  @overheard.add(candidate)
   if @forgotten.add(candidate) {
     @awaiting_store_sweep.add(candidate)
     tell_everyone(edit @untold, candidate)
@@ -420,14 +424,14 @@ pub fn Node.has_messages_for(self, peer: DeviceId) -> Bool {
 // Returns all that the peer hasn't acknowledged, news first. Sending it again does no harm.
 pub fn Node.messages_for(self, peer: DeviceId) -> List<Message> {
   claim every message in result {
-    if message is :record(record) {
+    if message is :record(record, _) {
       every candidate in @forgotten { not record.reveals(candidate) }
     }
   }
 
   // What's sent has all the text of the stored copy, but for those who are forgotten.
   claim every message in result {
-    if message is :record(record) { has_copy_of(@store, record, @forgotten) }
+    if message is :record(record, _) { has_copy_of(@store, record, @forgotten) }
   }
 
   claim every message in result {
@@ -441,8 +445,20 @@ pub fn Node.messages_for(self, peer: DeviceId) -> List<Message> {
   markers = @untold[peer].map(candidate => Message.marker(@marker_for(candidate)))
 
   // The sweep may not have reached the queue yet.
-  queued = @queues[peer].records.map((_, record) => Message.record(record.scrubbed(@forgotten)))
+  queued = @queues[peer].records.map((_, record) => @message_with(record.scrubbed(@forgotten)))
   news + markers + queued
+}
+
+// Each erased passage is put down to the oldest request that explains it, so that a record that's
+// sent again unchanged is the same packet.
+fn Node.message_with(self, take record: Record) -> Message {
+  erased_for = record.passages.filter_map(passage => {
+    if passage.text is not none { return none }
+    oldest = try passage.candidates.filter_map(candidate => @overheard.position(candidate)).min()
+    @overheard.key_at(oldest)
+  })
+
+  :record(record, erased_for)
 }
 
 // Whether every marker and confirmation in the message is on this device's disk.
@@ -470,13 +486,13 @@ pub fn Node.receive(edit self, sender: DeviceId, message: Message) -> Message? {
   }
 
   // A late record loses the text that's derived from a forgotten candidate, and no other.
-  claim if message is :record(record) and not (old @store).records.has(record.id) {
+  claim if message is :record(record, _) and not (old @store).records.has(record.id) {
     @store.records[record.id].is_scrubbed_from(record, @forgotten)
   }
 
   claim every id, record in @store.records {
     (old @store).records.get(id) == record
-      or (message is :record(sent) and record.agrees_with(sent, @forgotten))
+      or (message is :record(sent, _) and record.agrees_with(sent, @forgotten))
   }
 
   claim if result is some(:record_stored(id)) { @store.records.has(id) }
@@ -496,11 +512,12 @@ pub fn Node.receive(edit self, sender: DeviceId, message: Message) -> Message? {
     }
   }
 
-  claim if result is some(answer) { @stands_behind(answer) and answer is not :record(_) }
+  claim if result is some(answer) { @stands_behind(answer) and answer is not :record(_, _) }
 
   match message {
-    :record(_) if @is_wiped() => none
-    :record(record) => {
+    :record(_, _) if @is_wiped() => none
+    :record(record, erased_for) => {
+      for candidate in erased_for { @overhear(candidate) }
       if not @store.records.has(record.id) {
         @store.add(record, @forgotten)
         for peer, edit queue in @queues {
@@ -527,6 +544,13 @@ pub fn Node.receive(edit self, sender: DeviceId, message: Message) -> Message? {
     :roster => :roster_stored
     :roster_stored => none
   }
+}
+
+// An erased record can outrun its marker, which is sure to follow as long as no device is retired.
+// After that it may never come, and this device would differ for good from those that have the
+// text. So the record then counts as the marker.
+fn Node.overhear(edit self, candidate: CandidateId) {
+  if @roster.has_retirements() { @forget(candidate) } else { @overheard.add(candidate) }
 }
 
 // Markers and confirmations are passed on, so they get through even if their first sender is gone.
@@ -616,6 +640,8 @@ fn Node.adopt(edit self, take roster: Roster) {
       }
     }
   }
+
+  for candidate in @overheard.difference(@forgotten) { @overhear(candidate) }
 }
 
 pub fn Node.retire(edit self, device: DeviceId) {
@@ -647,6 +673,7 @@ pub fn Node.set_up(edit self, newcomer: DeviceId) -> Node {
     store,
     queues,
     forgotten: @forgotten,
+    overheard: @overheard,
     confirmations: @confirmations,
     untold: List.filled(@queues.size, @forgotten),
     is_roster_untold: List.filled(@queues.size, true),

@@ -19,7 +19,7 @@ test "a record stays queued for each peer until that peer acknowledges it" {
   send(edit nodes, 0, 1)
   expect nodes[1].text_of(letter) == "Dear firm"
   expect nodes[0].messages_for(1).is_empty()
-  expect nodes[0].messages_for(2) == [Message.record(nodes[0].store.records[letter])]
+  expect nodes[0].messages_for(2) == [Message.record(nodes[0].store.records[letter], [])]
 }
 
 test "a record that arrives twice is stored once, and acknowledged both times" {
@@ -135,4 +135,17 @@ test "a device doesn't take another's word that it has confirmed" {
   var node = Node(0, 2)
   _ = node.receive(1, :marker(Marker { candidate: ada, confirmed_by: [0, 1] }))
   expect node.status(ada) == :waiting_for([0])
+}
+
+test "an erased note is the same packet, however many of its candidates ask later" {
+  bob = CandidateId(2)
+  var node = Node(0, 2)
+  citations = [ada, bob].map(candidate => Citation { record: node.write(:letter(candidate, "Hi")) })
+  _ = node.write(:note(Writing { citations, text: "Hire one" }))
+  node.forget(bob)
+  sent = node.messages_for(1).last()
+  expect sent is some(:record(_, erased_for)) and erased_for == [bob]
+
+  node.forget(ada)
+  expect node.messages_for(1).last() == sent
 }

@@ -45,6 +45,8 @@ pub fn Roster.standing_of(self, device: DeviceId) -> Standing {
   if device < @standings.size { @standings[device] } else { :in_service }
 }
 
+pub fn Roster.has_retirements(self) -> Bool { not @standings.is_empty() }
+
 // Returns the devices in the order in which they were registered.
 pub fn Roster.devices(self) -> List<DeviceId> {
   claim every device: DeviceId { result.has(device) == @knows(device) }

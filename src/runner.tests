@@ -271,5 +271,5 @@ test "no marker, and no device after an erasure, depends on who it was or what t
 }
 
 fn packets_without_records(cluster: Cluster) -> List<Packet> {
-  cluster.packets.keys().filter(packet => packet.message is not :record(_))
+  cluster.packets.keys().filter(packet => packet.message is not :record(_, _))
 }
