@@ -331,7 +331,7 @@ pub fn Cluster.send(edit self, from: DeviceId, to: DeviceId) -> List<PacketId> {
   }
 
   var sent = List<PacketId>()
-  for message in @nodes[from].messages_for(to) {
+  for message in take @nodes[from].messages_for(to) {
     sent.push(remember(edit @packets, Packet { from, to, roster: @nodes[from].roster, message }))
   }
 
@@ -367,8 +367,8 @@ pub fn Cluster.deliver(edit self, id: PacketId) -> PacketId? {
   remember(edit @packets, Packet { from: packet.to, to: packet.from, roster, message })
 }
 
-fn remember(edit packets: Set<Packet>, packet: Packet) -> PacketId {
+fn remember(edit packets: Set<Packet>, take packet: Packet) -> PacketId {
   if packets.position(packet) is some(id) { return id }
-  packets.add(packet)
+  packets.put(packet)
   packets.size - 1
 }

@@ -94,7 +94,7 @@ test "an erasure stays complete when news of later devices comes without its mar
   cluster.join(1)
   cluster.join(2)
 
-  news = cluster.send(3, 0)[0]
+  news = cluster.send(3, 0)[1]
   expect cluster.packets.key_at(news).message == :roster
   _ = cluster.deliver(news)
   expect cluster.nodes[0].roster.devices() == [0, 1, 2, 3]

@@ -440,13 +440,12 @@ pub fn Node.messages_for(self, peer: DeviceId) -> List<Message> {
 
   claim every message in result { @stands_behind(message) and message is not :record_stored(_) }
 
-  if not @roster.knows(peer) { return [] }
-  news: List<Message> = if @is_roster_untold[peer] { [:roster] } else { [] }
-  markers = @untold[peer].map(candidate => Message.marker(@marker_for(candidate)))
+  if not @has_messages_for(peer) { return [] }
+  var news = @untold[peer].map(candidate => Message.marker(@marker_for(candidate)))
+  if @is_roster_untold[peer] { news.push(:roster) }
 
   // The sweep may not have reached the queue yet.
-  queued = @queues[peer].records.map((_, record) => @message_with(record.scrubbed(@forgotten)))
-  news + markers + queued
+  news + @queues[peer].records.map((_, record) => @message_with(record.scrubbed(@forgotten)))
 }
 
 // Each erased passage is put down to the oldest request that explains it, so that a record that's

@@ -51,8 +51,9 @@ pub fn Roster.has_retirements(self) -> Bool { not @standings.is_empty() }
 pub fn Roster.devices(self) -> List<DeviceId> {
   claim every device: DeviceId { result.has(device) == @knows(device) }
 
-  ids: List<DeviceId> = List.filled_by(@id_limit(), device => device)
-  ids.filter(device => @knows(device))
+  var devices: List<DeviceId> = List.filled_by(@id_limit(), device => device)
+  if @id_limit() > @founder_count { devices.retain(device => @knows(device)) }
+  devices
 }
 
 // Whether this roster has all the news that the other has.
