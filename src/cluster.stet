@@ -3,9 +3,9 @@
 import ./drafts { Draft }
 import ./lineage { has_derived_text, is_true_copy }
 import ./node { Confirmation, Message, Node, Status }
+import ./origins { Origin, accounts_for, are_in_order, matches_origins, started_clean }
 import ./records { CandidateId, DeviceId, Record, RecordId }
 import ./roster { Roster }
-import ./shelf { Shelf }
 
 pub data Packet { from: DeviceId, to: DeviceId, roster: Frozen<Roster>, message: Message }
 
@@ -17,8 +17,42 @@ pub type Cluster {
   pub readonly packets: Set<Packet>,
   requests: ProofOnly<List<CandidateId>> = proof_only([]),  // Everyone who asked to be forgotten.
   history: ProofOnly<List<Record>> = proof_only([]),  // Each record as its author first stored it.
+  origins: ProofOnly<List<Origin>>,  // How each device began.
+  retirees: ProofOnly<List<DeviceId>> = proof_only([]),  // Each device that another has retired.
 }
-  claim every device, node in @nodes { node.id == device and node.queues.size <= @nodes.size }
+  claim every device, node in @nodes { node.id == device }
+
+  // A device starts as having confirmed each erasure whose marker it was given.
+  claim @origins.size == @nodes.size and are_in_order(@origins)
+  claim every device, origin in @origins {
+    every candidate in origin.markers { was_given(@nodes, Confirmation { candidate, device }) }
+  }
+
+  // No roster, on a device or in a packet, has a join, a retirement or a wipe that didn't happen.
+  // So only a retired device is wiped.
+  claim every node in @nodes { matches_origins(node.roster, @origins) }
+  claim every packet in @packets { matches_origins(packet.roster, @origins) }
+  claim every node in @nodes { has_true_standings(node.roster, @nodes, @retirees) }
+  claim every packet in @packets { has_true_standings(packet.roster, @nodes, @retirees) }
+
+  // A device knows those that it set up, and a confirmation never gets ahead of news of them.
+  claim every device, origin in @origins {
+    if origin.sponsor is some(sponsor) {
+      @nodes.get(sponsor) is some(node) and node.roster.knows(device)
+    }
+  }
+
+  claim every node in @nodes {
+    every confirmation in node.confirmations { accounts_for(node.roster, confirmation, @origins) }
+  }
+
+  claim every packet in @packets {
+    every confirmation: Confirmation {
+      if packet.message.reports(confirmation) {
+        accounts_for(packet.roster, confirmation, @origins)
+      }
+    }
+  }
 
   // No device or packet has a confirmation that wasn't given.
   claim every node in @nodes {
@@ -29,11 +63,11 @@ pub type Cluster {
 
   // Nobody is forgotten who didn't ask to be.
   claim every node in @nodes {
-    every candidate in node.forgotten { @requests.has(candidate) }
+    every candidate in node.overheard { @requests.has(candidate) }
   }
   claim every packet in @packets {
     every candidate: CandidateId {
-      if packet.message.marks(candidate) { @requests.has(candidate) }
+      if packet.message.tells_of(candidate) { @requests.has(candidate) }
     }
   }
 
@@ -63,15 +97,7 @@ pub type Cluster {
   // Once a device has the marker, it stores and queues no more of what's derived from the
   // candidate.
   claim every method {
-    every device, before in old @nodes {
-      after = @nodes[device]
-      every candidate in before.forgotten {
-        adds_nothing_derived(before.store, after.store, candidate, @history)
-          and every peer, queue in before.queues {
-            adds_nothing_derived(queue, after.queues[peer], candidate, @history)
-          }
-      }
-    }
+    every device, before in old @nodes { adds_nothing_derived(before, @nodes[device], @history) }
   }
 
   // Nor does it send any.
@@ -85,21 +111,27 @@ pub type Cluster {
     }
   }
 
-  // No record is lost: it stays in its author's queue for a device until that device has stored it.
-  claim every record in @history {
-    every device, node in @nodes {
-      node.store.records.has(record.id)
-        or (device != record.id.author
-          and @nodes[record.id.author].queues[device].records.has(record.id))
+  // No record is lost but by a wipe. Its author keeps it, and it stays queued for a device in
+  // service until that device has stored it. Once its author is retired, so it does on every device
+  // that has it and has heard.
+  claim every record in @history { has_had(@nodes, record.id.author, record.id) }
+  claim every node in @nodes {
+    every peer: DeviceId {
+      every id: RecordId {
+        if node.has_handed_over(peer, id) { has_had(@nodes, peer, id) }
+      }
     }
   }
 
+  claim every node in @nodes {
+    every id, _ in node.store.records { node.roster.knows(id.author) }
+  }
+
   // No news is lost: a device keeps telling a peer of an erasure until the peer knows as much.
+  claim every node in @nodes { told_peers_know(node, @nodes) }
   claim every node in @nodes {
     every peer, other in @nodes {
-      every candidate in node.forgotten {
-        if node.has_told(peer, candidate) { knows_as_much(other, node, candidate) }
-      }
+      if node.has_told_roster(peer) { other.roster.includes(node.roster) }
     }
   }
 
@@ -108,25 +140,65 @@ pub type Cluster {
     any node in @nodes { node.forgotten.has(candidate) }
   }
   claim every packet in @packets {
-    @nodes.get(packet.from) is some(sender) and sender.stands_behind(packet.message)
+    @nodes.get(packet.from) is some(sender)
+      and sender.stands_behind(packet.message)
+      and sender.roster.includes(packet.roster)
   }
 
   claim every packet in @packets {
-    if packet.message is :record_stored(id) {
-      @nodes.get(packet.from) is some(sender) and sender.store.records.has(id)
+    match packet.message {
+      :record(record, _) =>
+        has_had(@nodes, packet.from, record.id) and packet.roster.knows(record.id.author)
+      :record_stored(id) => has_had(@nodes, packet.from, id)
+      else => true
     }
   }
 
-  // Only writing adds to the history, and only asking adds to the requests.
+  // Only writing adds to the history, only asking to the requests, and only retiring to the
+  // retirees.
   claim every method except [write] { @history == old @history }
   claim every method except [forget] { @requests == old @requests }
+  claim every method except [retire] { @retirees == old @retirees }
 
-  // A confirmation stays given, so an erasure that's complete stays complete.
   claim every method {
-    @nodes.size >= old @nodes.size and every device, before in old @nodes {
-      every confirmation in before.confirmations { @nodes[device].confirmations.has(confirmation) }
+    every device, before in old @nodes {
+      @nodes.get(device) is some(after)
+        and every candidate in before.forgotten { after.forgotten.has(candidate) }
     }
   }
+
+  // A confirmation stays given, and a wiped device stays wiped.
+  claim every method {
+    @nodes.size >= old @nodes.size and every device, before in old @nodes {
+      (not before.is_wiped() or @nodes[device].is_wiped())
+        and every confirmation in before.confirmations {
+          @nodes[device].confirmations.has(confirmation)
+        }
+    }
+  }
+
+  // Once an erasure is complete on a device, it stays so there, whoever joins.
+  claim every method {
+    every device, before in old @nodes {
+      every candidate in before.forgotten {
+        if before.is_complete(candidate) { @nodes[device].is_complete(candidate) }
+      }
+    }
+  }
+
+spec fn has_true_standings(roster: Roster, nodes: [Node], retirees: [DeviceId]) -> Bool {
+  every device: DeviceId {
+    (roster.standing_of(device) == :in_service or retirees.has(device))
+      and if roster.standing_of(device) == :wiped {
+        device < nodes.size and nodes[device].is_wiped()
+      }
+  }
+}
+
+// Whether the device has stored the record, or has no more use for it.
+spec fn has_had(nodes: [Node], device: Int, id: RecordId) -> Bool {
+  nodes.get(device) is some(node) and (node.is_wiped() or node.store.records.has(id))
+}
 
 spec fn was_given(nodes: [Node], confirmation: Confirmation) -> Bool {
   confirmation.device < nodes.size and nodes[confirmation.device].confirmations.has(confirmation)
@@ -144,11 +216,38 @@ spec fn knows_as_much(node: Node, other: Node, candidate: CandidateId) -> Bool {
   }
 }
 
+spec fn told_peers_know(node: Node, nodes: [Node]) -> Bool {
+  every peer, other in nodes {
+    every candidate in node.forgotten {
+      if node.has_told(peer, candidate) { knows_as_much(other, node, candidate) }
+    }
+  }
+}
+
+// A peer that counts as told has missed nothing, since a new confirmation makes it untold again.
+proof fn told_peers_missed_nothing(nodes: [Node], before: Node, after: Node) {
+  require told_peers_know(before, nodes)
+  require every peer in 0..after.queues.size {
+    every candidate in after.forgotten {
+      if after.has_told(peer, candidate) { after.has_no_news(before, peer, candidate) }
+    }
+  }
+
+  claim told_peers_know(after, nodes)
+}
+
 spec fn holds_true_copies(node: Node, history: [Record], requests: [CandidateId]) -> Bool {
   is_store_true = every _, record in node.store.records { is_true_copy(record, history, requests) }
   is_store_true and every queue in node.queues {
     every _, record in queue.records { is_true_copy(record, history, requests) }
   }
+}
+
+proof fn queues_follow_the_store(node: Node, history: [Record], requests: [CandidateId]) {
+  require every _, record in node.store.records { is_true_copy(record, history, requests) }
+  require every candidate in node.forgotten { requests.has(candidate) }
+
+  claim holds_true_copies(node, history, requests)
 }
 
 // Whether the device has no text that's derived from the candidate, stored or queued.
@@ -175,31 +274,63 @@ proof fn clean_by_ids(
   claim is_clean(node, candidate, history)
 }
 
-spec fn adds_nothing_derived(
-  before: Shelf,
-  after: Shelf,
-  candidate: CandidateId,
-  history: [Record],
-) -> Bool {
-  every id, record in after.records {
-    before.records.has(id) or not has_derived_text(record, candidate, history)
+// Whether each copy that has text from someone who was already forgotten had that before, too.
+spec fn adds_nothing_derived(before: Node, after: Node, history: [Record]) -> Bool {
+  every candidate in before.forgotten {
+    stores_nothing = every id, record in after.store.records {
+      if has_derived_text(record, candidate, history) {
+        before.store.records.get(id) is some(earlier)
+          and has_derived_text(earlier, candidate, history)
+      }
+    }
+
+    stores_nothing and every peer, queue in after.queues {
+      every id, record in queue.records {
+        if has_derived_text(record, candidate, history) {
+          before.queues.get(peer) is some(old_queue)
+            and old_queue.records.get(id) is some(earlier)
+            and has_derived_text(earlier, candidate, history)
+        }
+      }
+    }
   }
+}
+
+proof fn adds_nothing_by_ids(
+  before: Node,
+  after: Node,
+  history: [Record],
+  requests: [CandidateId],
+) {
+  require holds_true_copies(before, history, requests)
+    and holds_true_copies(after, history, requests)
+  require after.adds_no_text_to(before)
+
+  claim adds_nothing_derived(before, after, history)
 }
 
 pub fn Cluster.new(device_count: Size) -> Cluster {
   claim result.nodes.size == device_count
 
-  Cluster { nodes: List.filled_by(device_count, id => Node(id, device_count)), packets: Set() }
+  Cluster {
+    nodes: List.filled_by(device_count, id => Node(id, device_count)),
+    packets: Set(),
+    origins: proof_only(
+      range_list(0, device_count).map(_ => Origin { sponsor: none, markers: Set() })
+    ),
+  }
 }
 
 // Returns what one device can say of an erasure, from what it has heard.
 pub fn Cluster.status(self, device: DeviceId, candidate: CandidateId) -> Status {
+  require device < @nodes.size
+
   claim result == @nodes[device].status(candidate)
 
-  // It's complete only if every device has itself confirmed.
+  // It's complete only if every device, heard of or not, has itself confirmed or been wiped.
   claim if result is :complete {
     every node in @nodes {
-      node.confirmations.has(Confirmation { candidate, device: node.id })
+      node.is_wiped() or node.confirmations.has(Confirmation { candidate, device: node.id })
     }
   }
 
@@ -210,23 +341,48 @@ pub fn Cluster.status(self, device: DeviceId, candidate: CandidateId) -> Status 
     }
   }
 
+  spec node = @nodes[device]
+  prove if node.is_complete(candidate) {
+    every other in 0..@nodes.size {
+      node.roster.knows(other) or @origins[other].markers.has(candidate)
+    }
+  } by {
+    prove every other in 0..@nodes.size {
+      node.roster.knows(other) or @origins[other].markers.has(candidate)
+    } by {
+      origins.unheard_started_clean(other, candidate, node.roster, node.confirmations, @origins)
+    }
+  }
+
   @nodes[device].status(candidate)
+}
+
+// Whether the device has nothing left to sweep, nor to send to the peer.
+pub spec fn Cluster.is_quiet(self, device: DeviceId, peer: DeviceId) -> Bool {
+  @nodes.get(device) is some(node)
+    and not node.is_sweeping()
+    and (peer == device or not node.has_messages_for(peer))
 }
 
 // Whether no device has anything left to sweep or to send.
 pub spec fn Cluster.is_idle(self) -> Bool {
-  every device, node in @nodes {
-    not node.is_sweeping()
-      and every peer in 0..@nodes.size { peer == device or not node.has_messages_for(peer) }
+  every device in 0..@nodes.size {
+    every peer in 0..@nodes.size { @is_quiet(device, peer) }
   }
 }
 
-// Whether every device has every record, and knows that every request is confirmed by them all.
+// Whether every device knows that every request is confirmed by them all. And unless it's wiped, it
+// has every record whose author isn't.
 pub spec fn Cluster.is_finished(self) -> Bool {
   every node in @nodes {
-    has_every_record = every record in @history { node.store.records.has(record.id) }
-    has_every_record and every candidate in @requests {
-      every device in 0..@nodes.size { node.confirmations.has(Confirmation { candidate, device }) }
+    has_every_record = every record in @history {
+      node.store.records.has(record.id) or @nodes[record.id.author].is_wiped()
+    }
+
+    (node.is_wiped() or has_every_record) and every candidate in @requests {
+      node.is_complete(candidate) and every device in 0..@nodes.size {
+        node.confirmations.has(Confirmation { candidate, device })
+      }
     }
   }
 }
@@ -237,6 +393,28 @@ pub proof fn idle_means_finished(cluster: Cluster) {
 
   claim cluster.is_finished()
 
+  // Every device knows the first one, which therefore hears of them all, and tells them all.
+  prove every node in cluster.nodes { node.roster.knows(0) } by {
+    unfold are_in_order(cluster.origins)
+  }
+
+  prove every device, node in cluster.nodes {
+    cluster.is_quiet(device, 0) and cluster.nodes[0].roster.includes(node.roster)
+  }
+
+  prove every device in 0..cluster.nodes.size { cluster.nodes[0].roster.knows(device) }
+  prove every device, node in cluster.nodes {
+    cluster.is_quiet(0, device) and node.roster.includes(cluster.nodes[0].roster)
+  }
+
+  prove every device, node in cluster.nodes {
+    every peer, other in cluster.nodes {
+      cluster.is_quiet(device, peer)
+        and node.roster.knows(peer)
+        and other.roster.includes(node.roster)
+    }
+  }
+
   prove every candidate in cluster.requests {
     every node in cluster.nodes { node.forgotten.has(candidate) }
   }
@@ -244,6 +422,144 @@ pub proof fn idle_means_finished(cluster: Cluster) {
   prove every candidate in cluster.requests {
     every device, node in cluster.nodes {
       node.confirmations.has(Confirmation { candidate, device })
+    }
+  }
+
+  prove every candidate in cluster.requests {
+    every node in cluster.nodes {
+      every device, other in cluster.nodes {
+        other.has_told(node.id, candidate) or device == node.id
+      }
+    }
+  }
+
+  prove every candidate in cluster.requests {
+    every node in cluster.nodes {
+      every device, other in cluster.nodes {
+        other.forgotten.has(candidate)
+          and node.confirmations.has(Confirmation { candidate, device })
+      }
+    }
+  }
+
+  prove every node in cluster.nodes {
+    every device: DeviceId {
+      not node.roster.knows(device)
+        or cluster.nodes.get(device) is some(other) and other.id == device
+    }
+  }
+
+  prove every candidate in cluster.requests {
+    every node in cluster.nodes { node.is_complete(candidate) }
+  }
+
+  prove every record in cluster.history {
+    every device, node in cluster.nodes {
+      author = cluster.nodes[record.id.author]
+      node.is_wiped()
+        or author.is_wiped()
+        or device == record.id.author
+        or author.has_handed_over(device, record.id)
+    }
+  }
+}
+
+// Whether the viewer's roster shows the device as in service.
+pub spec fn Cluster.shows_in_service(self, viewer: DeviceId, device: DeviceId) -> Bool {
+  @nodes.get(viewer) is some(node)
+    and node.roster.knows(device)
+    and node.roster.standing_of(device) == :in_service
+}
+
+// Whether the peer has each of the device's records and markers, and isn't keeping it waiting.
+pub spec fn Cluster.has_caught_up(self, peer: DeviceId, device: DeviceId) -> Bool {
+  @nodes.get(device) is some(node)
+    and @nodes.get(peer) is some(other)
+    and (every id, _ in node.store.records { other.store.records.has(id) })
+    and every candidate in node.forgotten {
+      other.forgotten.has(candidate) and not node.awaits(candidate, peer)
+    }
+}
+
+pub spec fn Cluster.is_quiet_in_service(self, viewer: DeviceId) -> Bool {
+  every device: DeviceId {
+    every peer: DeviceId {
+      if @shows_in_service(viewer, device) and @shows_in_service(viewer, peer) {
+        @is_quiet(device, peer)
+      }
+    }
+  }
+}
+
+pub spec fn Cluster.agrees_in_service(self, viewer: DeviceId) -> Bool {
+  every device: DeviceId {
+    every peer: DeviceId {
+      if @shows_in_service(viewer, device) and @shows_in_service(viewer, peer) {
+        @has_caught_up(peer, device)
+      }
+    }
+  }
+}
+
+// The devices that one has in service never fall silent while they differ, whatever has become of
+// the retired ones.
+pub proof fn quiet_means_agreed(cluster: Cluster, viewer: DeviceId) {
+  require cluster.shows_in_service(viewer, viewer) and cluster.is_quiet_in_service(viewer)
+
+  claim cluster.agrees_in_service(viewer)
+
+  prove every device: DeviceId {
+    every peer: DeviceId {
+      if cluster.shows_in_service(viewer, device) and cluster.shows_in_service(viewer, peer) {
+        cluster.has_caught_up(peer, device)
+      }
+    }
+  } by {
+    if cluster.shows_in_service(viewer, device) and cluster.shows_in_service(viewer, peer) {
+      quiet_peer_has_caught_up(cluster, viewer, device, peer)
+    }
+  }
+}
+
+proof fn quiet_rosters_agree(cluster: Cluster, viewer: DeviceId, device: DeviceId) {
+  require cluster.shows_in_service(viewer, viewer) and cluster.shows_in_service(viewer, device)
+  require cluster.is_quiet(viewer, device) and cluster.is_quiet(device, viewer)
+
+  claim cluster.nodes[device].roster.includes(cluster.nodes[viewer].roster)
+  claim cluster.nodes[viewer].roster.includes(cluster.nodes[device].roster)
+}
+
+proof fn quiet_peer_has_caught_up(
+  cluster: Cluster,
+  viewer: DeviceId,
+  device: DeviceId,
+  peer: DeviceId,
+) {
+  require cluster.shows_in_service(viewer, viewer) and cluster.is_quiet_in_service(viewer)
+  require cluster.shows_in_service(viewer, device) and cluster.shows_in_service(viewer, peer)
+
+  claim cluster.has_caught_up(peer, device)
+
+  quiet_rosters_agree(cluster, viewer, device)
+  quiet_rosters_agree(cluster, viewer, peer)
+  node = cluster.nodes[device]
+  other = cluster.nodes[peer]
+  prove cluster.is_quiet(device, peer) and cluster.is_quiet(peer, device)
+  prove node.roster.knows(peer) and other.roster.knows(device) and not other.is_wiped()
+  prove every candidate in node.forgotten { other.forgotten.has(candidate) }
+  prove every candidate in other.forgotten {
+    node.confirmations.has(Confirmation { candidate, device: peer })
+  }
+
+  // A record comes from its author if that's in service, and otherwise from any that has it.
+  prove every id, record in node.store.records { other.store.records.has(id) } by {
+    if cluster.shows_in_service(viewer, id.author) {
+      quiet_rosters_agree(cluster, viewer, id.author)
+      lineage.copy_has_an_original(record, cluster.history, cluster.requests)
+      prove cluster.nodes[id.author].store.records.has(id) and cluster.is_quiet(id.author, peer)
+      prove peer == id.author or cluster.nodes[id.author].has_handed_over(peer, id)
+    } else {
+      prove peer == device or node.has_handed_over(peer, id)
     }
   }
 }
@@ -277,6 +593,7 @@ pub fn Cluster.write(edit self, device: DeviceId, draft: Draft) -> RecordId {
   @history = proof_only(@history + [record])
   prove every _, stored in author.store.records { is_true_copy(stored, @history, @requests) }
   prove holds_true_copies(author, @history, @requests)
+  proof adds_nothing_by_ids(before[device], author, @history, @requests)
   id
 }
 
@@ -291,16 +608,9 @@ pub fn Cluster.forget(edit self, device: DeviceId, candidate: CandidateId) {
 pub fn Cluster.sweep(edit self, device: DeviceId) {
   spec before = @nodes
   @nodes[device].sweep()
-  prove holds_true_copies(@nodes[device], @history, @requests)
-
-  // A peer that counts as told has missed nothing, since a new confirmation makes it untold again.
-  prove every peer, other in before {
-    every candidate in @nodes[device].forgotten {
-      if @nodes[device].has_told(peer, candidate) {
-        knows_as_much(other, @nodes[device], candidate)
-      }
-    }
-  }
+  proof queues_follow_the_store(@nodes[device], @history, @requests)
+  proof adds_nothing_by_ids(before[device], @nodes[device], @history, @requests)
+  proof told_peers_missed_nothing(before, before[device], @nodes[device])
 }
 
 pub fn Cluster.restart(edit self, device: DeviceId) { @nodes[device].restart() }
@@ -309,13 +619,53 @@ pub fn Cluster.restart(edit self, device: DeviceId) { @nodes[device].restart() }
 pub fn Cluster.join(edit self, sponsor: DeviceId) {
   claim @nodes.size == old @nodes.size + 1
 
+  // The newcomer has its sponsor's records, and no text derived from anyone whose marker that has.
+  claim every id: RecordId {
+    @nodes[old @nodes.size].store.records.has(id) == (old @nodes)[sponsor].store.records.has(id)
+  }
+
+  claim every candidate in (old @nodes)[sponsor].forgotten {
+    is_clean(@nodes[old @nodes.size], candidate, @history)
+      and @nodes[sponsor].knows_confirmed(candidate, old @nodes.size)
+  }
+
+  spec before = @nodes
   id = @nodes.size
   newcomer = @nodes[sponsor].set_up(id)
+  proof queues_follow_the_store(@nodes[sponsor], @history, @requests)
+  proof queues_follow_the_store(newcomer, @history, @requests)
+  proof adds_nothing_by_ids(before[sponsor], @nodes[sponsor], @history, @requests)
+  prove every candidate in newcomer.forgotten { is_clean(newcomer, candidate, @history) } by {
+    prove newcomer.confirmations.has(Confirmation { candidate, device: id })
+    clean_by_ids(newcomer, candidate, @history, @requests)
+  }
+
+  proof told_peers_missed_nothing(before, before[sponsor], @nodes[sponsor])
+  prove every candidate in @origins[sponsor].markers {
+    @nodes[sponsor].confirmations.has(Confirmation { candidate, device: sponsor })
+  }
+
+  proof origins.newcomer_keeps_order(@origins, sponsor, newcomer.forgotten)
+  @origins = proof_only(@origins + [Origin { sponsor, markers: newcomer.forgotten }])
+  prove every node in @nodes { told_peers_know(node, @nodes) }
+  prove every device, node in @nodes {
+    before[device].queues.size <= id
+      and every candidate in node.forgotten { not node.has_told(id, candidate) }
+  }
+
+  prove every node in @nodes + [newcomer] { told_peers_know(node, @nodes + [newcomer]) }
   @nodes.push(newcomer)
 }
 
 pub fn Cluster.retire(edit self, device: DeviceId, retiree: DeviceId) {
+  claim @retirees == old @retirees + [retiree]
+
+  @retirees = proof_only(@retirees + [retiree])
+  spec before = @nodes
   @nodes[device].retire(retiree)
+  proof queues_follow_the_store(@nodes[device], @history, @requests)
+  proof adds_nothing_by_ids(before[device], @nodes[device], @history, @requests)
+  proof told_peers_missed_nothing(before, before[device], @nodes[device])
 }
 
 // Sends all that one device has for another. Nothing arrives until it's passed to `deliver`.
@@ -341,10 +691,84 @@ pub fn Cluster.send(edit self, from: DeviceId, to: DeviceId) -> List<PacketId> {
 // Hands any packet that was ever sent to its device, and returns the answer that this sends, if
 // any.
 pub fn Cluster.deliver(edit self, id: PacketId) -> PacketId? {
+  @deliver_roster(id)
+  message = try @deliver_message(id)
+  @answer(id, message)
+}
+
+fn Cluster.deliver_roster(edit self, id: PacketId) {
+  claim identical(@packets, old @packets) and @nodes.size == old @nodes.size
+  claim has_heard(@nodes, @packets.key_at(id))
+
   packet = @packets.key_at(id)
+  spec nodes = @nodes
   @nodes[packet.to].hear(packet.from, packet.roster)
+  spec before = nodes[packet.to]
+  spec after = @nodes[packet.to]
+  proof queues_follow_the_store(after, @history, @requests)
+  proof adds_nothing_by_ids(before, after, @history, @requests)
+  proof told_peers_missed_nothing(nodes, before, after)
+  prove matches_origins(after.roster, @origins)
+  prove every confirmation in after.confirmations {
+    before.confirmations.has(confirmation) or started_clean(confirmation, @origins)
+  } by {
+    origins.inherited_started_clean(
+      confirmation, after.confirmations, before.confirmations, after.roster, before.roster,
+      @origins,
+    )
+  }
+
+  prove every confirmation in after.confirmations {
+    accounts_for(after.roster, confirmation, @origins)
+  } by {
+    if not before.confirmations.has(confirmation) {
+      origins.clean_start_is_accounted_for(confirmation, after.roster, @origins)
+    }
+  }
+
+  prove every candidate in before.forgotten {
+    every device: DeviceId {
+      if before.is_complete(candidate) { not after.awaits(candidate, device) }
+    }
+  } by {
+    if before.is_complete(candidate) {
+      origins.newly_heard_has_confirmed(
+        device, candidate, after.confirmations, before.confirmations, after.roster, before.roster,
+        @origins,
+      )
+    }
+  }
+}
+
+spec fn has_heard(nodes: [Node], packet: Packet) -> Bool {
+  nodes.get(packet.to) is some(node) and node.roster.includes(packet.roster)
+}
+
+fn Cluster.deliver_message(edit self, id: PacketId) -> Message? {
+  proved require id < @packets.size and has_heard(@nodes, @packets.key_at(id))
+
+  claim identical(@packets, old @packets)
+  claim if result is some(answer) { is_fit_answer(@nodes, @packets.key_at(id).to, answer) }
+
+  packet = @packets.key_at(id)
+  spec before = @nodes
   answer = @nodes[packet.to].receive(packet.from, packet.message)
-  prove holds_true_copies(@nodes[packet.to], @history, @requests)
+  proof queues_follow_the_store(@nodes[packet.to], @history, @requests)
+
+  proof adds_nothing_by_ids(before[packet.to], @nodes[packet.to], @history, @requests)
+
+  // No device has lost a record, and the sender has had any that the receiver won't send to it.
+  prove every device: DeviceId {
+    every record: RecordId {
+      if has_had(before, device, record) { has_had(@nodes, device, record) }
+    }
+  }
+
+  prove every peer: DeviceId {
+    every record: RecordId {
+      if @nodes[packet.to].has_handed_over(peer, record) { has_had(before, peer, record) }
+    }
+  }
 
   // However old the packet is, its sender still knows all that it says.
   prove every candidate: CandidateId {
@@ -362,9 +786,23 @@ pub fn Cluster.deliver(edit self, id: PacketId) -> PacketId? {
     }
   }
 
-  message = try answer
-  roster = @nodes[packet.to].roster
-  remember(edit @packets, Packet { from: packet.to, to: packet.from, roster, message })
+  answer
+}
+
+spec fn is_fit_answer(nodes: [Node], device: DeviceId, message: Message) -> Bool {
+  nodes.get(device) is some(node)
+    and node.stands_behind(message)
+    and message is not :record(_, _)
+    and if message is :record_stored(id) { node.store.records.has(id) }
+}
+
+fn Cluster.answer(edit self, id: PacketId, take message: Message) -> PacketId {
+  proved require id < @packets.size and is_fit_answer(@nodes, @packets.key_at(id).to, message)
+
+  claim identical(@nodes, old @nodes)
+
+  (from, to) = (@packets.key_at(id).to, @packets.key_at(id).from)
+  remember(edit @packets, Packet { from, to, roster: @nodes[from].roster, message })
 }
 
 fn remember(edit packets: Set<Packet>, take packet: Packet) -> PacketId {

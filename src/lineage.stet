@@ -69,6 +69,12 @@ pub proof fn ids_show_what_is_derived(
   claim has_derived_text(record, candidate, history) == record.reveals(candidate)
 }
 
+pub proof fn copy_has_an_original(record: Record, history: [Record], requests: [CandidateId]) {
+  require is_true_copy(record, history, requests)
+
+  claim any original in history { original.id == record.id }
+}
+
 // Scrubbing takes nothing from those who didn't ask.
 pub proof fn scrubbed_copy_is_true(
   record: Record,

@@ -45,6 +45,11 @@ pub spec fn Message.marks(self, candidate: CandidateId) -> Bool {
 // An erasure is closed if only retired devices haven't confirmed it.
 pub type Status = complete | waiting_for(List<DeviceId>) | closed(unconfirmed: List<DeviceId>)
 
+// Whether the message shows that the candidate asked, by a marker or by a record that it erased.
+pub spec fn Message.tells_of(self, candidate: CandidateId) -> Bool {
+  @marks(candidate) or (self is :record(_, erased_for) and erased_for.has(candidate))
+}
+
 pub type Node {
   // These are on the disk.
   pub readonly id: DeviceId,
@@ -75,6 +80,8 @@ pub type Node {
     every candidate in candidates { @forgotten.has(candidate) }
   }
 
+  claim every confirmation in @confirmations { @forgotten.has(confirmation.candidate) }
+  claim every candidate in @forgotten { @overheard.has(candidate) }
   claim every candidate in @awaiting_store_sweep { @forgotten.has(candidate) }
   claim every candidate in @awaiting_queue_sweep {
     @forgotten.has(candidate) and not @store.reveals(candidate)
@@ -99,41 +106,36 @@ pub type Node {
     every _, record in queue.records { has_copy_of(@store, record, @forgotten) }
   }
 
+  // A device that has heard that it's retired is wiped, and holds nothing.
+  claim @roster.standing_of(@id) != :retired
+  claim if @is_wiped() { @store.records.is_empty() }
+
+  // Nothing is queued for a device that's known to be retired.
+  claim every peer, queue in @queues { is_peer(@roster, @id, peer) or queue.records.is_empty() }
+
   // Nothing takes back a marker, a confirmation or news of a device.
   claim every method {
     @id == old @id
       and @queues.size >= old @queues.size
-      and @roster.covers(old @roster)
+      and @roster.includes(old @roster)
       and @next_serial >= old @next_serial
       and every candidate in old @forgotten { @forgotten.has(candidate) }
+      and every candidate in old @overheard { @overheard.has(candidate) }
       and every confirmation in old @confirmations { @confirmations.has(confirmation) }
   }
 
-  // Once a device has the marker, it stores nothing more that's derived from the candidate.
-  claim every method {
-    every candidate in old @forgotten {
-      every id, record in @store.records {
-        if record.reveals(candidate) { (old @store).records.has(id) }
-      }
-    }
+  claim every method except [hear, adopt, retire, set_up] {
+    identical(@roster, old @roster) and identical(@is_roster_untold, old @is_roster_untold)
   }
 
-  // Nor does it queue any.
-  claim every method {
-    every candidate in old @forgotten {
-      every peer, queue in @queues {
-        every id, record in queue.records {
-          if record.reveals(candidate) {
-            (old @queues).get(peer) is some(before) and before.records.has(id)
-          }
-        }
-      }
-    }
-  }
+  // Once a device has the marker, it stores nothing more that's derived from the candidate. Nor
+  // does it queue any.
+  claim every method { @adds_no_text_to(old self) }
 
-  // Everyone else's passages keep their text and their place, and erased text never comes back.
+  // Until it's wiped, everyone else's passages keep their text and their place, and erased text
+  // never comes back.
   claim every method {
-    every id, before in (old @store).records {
+    @is_wiped() or every id, before in (old @store).records {
       @store.records.get(id) is some(after) and after.preserves(before, @forgotten)
     }
   }
@@ -147,10 +149,21 @@ pub type Node {
     }
   }
 
-  // Only an acknowledgment takes a record out of a queue.
+  // Only an acknowledgment or a retirement takes a record out of a queue.
   claim every method except [receive] {
-    every peer, before in old @queues {
-      every id, _ in before.records { @queues[peer].records.has(id) }
+    @is_wiped() or every peer, before in old @queues {
+      if is_peer(@roster, @id, peer) {
+        every id, _ in before.records { @queues[peer].records.has(id) }
+      }
+    }
+  }
+
+  // A record is queued for a peer as soon as it's owed.
+  claim every method except [receive, set_up] {
+    every peer: DeviceId {
+      every id: RecordId {
+        if @has_handed_over(peer, id) { (old self).has_handed_over(peer, id) }
+      }
     }
   }
 
@@ -172,9 +185,40 @@ pub type Node {
     }
   }
 
+// Whether each copy that reveals someone who was already forgotten did so before, too.
+pub spec fn Node.adds_no_text_to(self, before: Node) -> Bool {
+  every candidate in before.forgotten {
+    stores_none = every id, record in @store.records {
+      if record.reveals(candidate) {
+        before.store.records.get(id) is some(earlier) and earlier.reveals(candidate)
+      }
+    }
+
+    stores_none and every peer, queue in @queues {
+      every id, record in queue.records {
+        if record.reveals(candidate) {
+          before.queues.get(peer) is some(old_queue)
+            and old_queue.records.get(id) is some(earlier)
+            and earlier.reveals(candidate)
+        }
+      }
+    }
+  }
+}
+
 // Whether the device has the marker, and has nothing more to tell the peer about it.
 pub spec fn Node.has_told(self, peer: Int, candidate: CandidateId) -> Bool {
   @forgotten.has(candidate) and @untold.get(peer) is some(untold) and not untold.has(candidate)
+}
+
+pub spec fn Node.has_told_roster(self, peer: Int) -> Bool { @is_roster_untold.get(peer) == false }
+
+// Whether it's up to the device to get the record to the peer, and it isn't queued any longer.
+pub spec fn Node.has_handed_over(self, peer: DeviceId, id: RecordId) -> Bool {
+  @store.records.has(id)
+    and owes(@roster, @id, peer, id)
+    and @queues.get(peer) is some(queue)
+    and not queue.records.has(id)
 }
 
 // Whether the peer had been told of the erasure before, and there's no new confirmation of it.
@@ -203,6 +247,8 @@ pub spec fn has_copy_of(store: Shelf, record: Record, forgotten: Set<CandidateId
 
 pub fn Node.new(id: DeviceId, device_count: Size) -> Node {
   require id < device_count
+
+  claim result.roster.value == Roster(device_count)
 
   Node {
     id,
@@ -271,7 +317,10 @@ pub fn Node.write(edit self, draft: Draft) -> RecordId {
 // Saves the marker, which takes effect at once for what's stored or sent from now on. What's
 // already on the disk is left to `sweep`.
 pub fn Node.forget(edit self, candidate: CandidateId) {
-  claim @forgotten.has(candidate)
+  claim every other: CandidateId {
+    @forgotten.has(other) == (other == candidate or (old @forgotten).has(other))
+      and @overheard.has(other) == (other == candidate or (old @overheard).has(other))
+  }
 
   @overheard.add(candidate)
   if @forgotten.add(candidate) {
@@ -382,8 +431,12 @@ pub spec fn Node.awaits(self, candidate: CandidateId, device: DeviceId) -> Bool 
     and not @confirmations.has(Confirmation { candidate, device })
 }
 
+pub spec fn Node.is_complete(self, candidate: CandidateId) -> Bool {
+  every device: DeviceId { not @awaits(candidate, device) }
+}
+
 pub fn Node.status(self, candidate: CandidateId) -> Status {
-  claim (result is :complete) == every device: DeviceId { not @awaits(candidate, device) }
+  claim (result is :complete) == @is_complete(candidate)
   claim (result is :waiting_for(_)) == any device: DeviceId {
     @awaits(candidate, device) and @roster.standing_of(device) == :in_service
   }
@@ -438,6 +491,11 @@ pub fn Node.messages_for(self, peer: DeviceId) -> List<Message> {
     if message is :marker(marker) { not @has_told(peer, marker.candidate) }
   }
 
+  // A retired device is sent no records.
+  claim every message in result {
+    if message is :record(_, _) { @roster.standing_of(peer) == :in_service }
+  }
+
   claim every message in result { @stands_behind(message) and message is not :record_stored(_) }
 
   if not @has_messages_for(peer) { return [] }
@@ -451,6 +509,10 @@ pub fn Node.messages_for(self, peer: DeviceId) -> List<Message> {
 // Each erased passage is put down to the oldest request that explains it, so that a record that's
 // sent again unchanged is the same packet.
 fn Node.message_with(self, take record: Record) -> Message {
+  claim result is :record(sent, erased_for)
+    and sent == record
+    and every candidate in erased_for { @overheard.has(candidate) }
+
   erased_for = record.passages.filter_map(passage => {
     if passage.text is not none { return none }
     oldest = try passage.candidates.filter_map(candidate => @overheard.position(candidate)).min()
@@ -463,7 +525,8 @@ fn Node.message_with(self, take record: Record) -> Message {
 // Whether every marker and confirmation in the message is on this device's disk.
 pub spec fn Node.stands_behind(self, message: Message) -> Bool {
   has_marker = every candidate: CandidateId {
-    if message.marks(candidate) { @forgotten.has(candidate) }
+    (not message.marks(candidate) or @forgotten.has(candidate))
+      and (not message.tells_of(candidate) or @overheard.has(candidate))
   }
 
   has_confirmations = every confirmation: Confirmation {
@@ -481,12 +544,16 @@ pub fn Node.receive(edit self, sender: DeviceId, message: Message) -> Message? {
   }
 
   claim every candidate in @forgotten {
-    (old @forgotten).has(candidate) or message.marks(candidate)
+    (old @forgotten).has(candidate) or message.tells_of(candidate)
+  }
+
+  claim every candidate in @overheard {
+    (old @overheard).has(candidate) or message.tells_of(candidate)
   }
 
   // A late record loses the text that's derived from a forgotten candidate, and no other.
   claim if message is :record(record, _) and not (old @store).records.has(record.id) {
-    @store.records[record.id].is_scrubbed_from(record, @forgotten)
+    @is_wiped() or @store.records[record.id].is_scrubbed_from(record, @forgotten)
   }
 
   claim every id, record in @store.records {
@@ -498,6 +565,15 @@ pub fn Node.receive(edit self, sender: DeviceId, message: Message) -> Message? {
   claim every peer, before in old @queues {
     every id, _ in before.records {
       @queues[peer].records.has(id) or (peer == sender and message == :record_stored(id))
+    }
+  }
+
+  claim every peer: DeviceId {
+    every id: RecordId {
+      if @has_handed_over(peer, id) and not (old self).has_handed_over(peer, id) {
+        peer == sender
+          and (message == :record_stored(id) or (message is :record(sent, _) and sent.id == id))
+      }
     }
   }
 
@@ -516,7 +592,7 @@ pub fn Node.receive(edit self, sender: DeviceId, message: Message) -> Message? {
   match message {
     :record(_, _) if @is_wiped() => none
     :record(record, erased_for) => {
-      for candidate in erased_for { @overhear(candidate) }
+      @overhear(erased_for)
       if not @store.records.has(record.id) {
         @store.add(record, @forgotten)
         for peer, edit queue in @queues {
@@ -548,8 +624,18 @@ pub fn Node.receive(edit self, sender: DeviceId, message: Message) -> Message? {
 // An erased record can outrun its marker, which is sure to follow as long as no device is retired.
 // After that it may never come, and this device would differ for good from those that have the
 // text. So the record then counts as the marker.
-fn Node.overhear(edit self, candidate: CandidateId) {
-  if @roster.has_retirements() { @forget(candidate) } else { @overheard.add(candidate) }
+fn Node.overhear(edit self, candidates: [CandidateId]) {
+  claim every candidate in @forgotten {
+    (old @forgotten).has(candidate) or candidates.has(candidate)
+  }
+
+  claim every candidate in @overheard {
+    (old @overheard).has(candidate) or candidates.has(candidate)
+  }
+
+  for candidate in candidates {
+    if @roster.has_retirements() { @forget(candidate) } else { @overheard.add(candidate) }
+  }
 }
 
 // Markers and confirmations are passed on, so they get through even if their first sender is gone.
@@ -591,81 +677,341 @@ fn Node.learn(edit self, sender: DeviceId, marker: Marker) {
   if @marker_for(candidate) == marker { @untold[sender].swap_remove(candidate) }
 }
 
-// Takes in the roster that came with a message. So a device never gets a record before it has heard
-// of its author, nor another's confirmation before it has heard of the devices that that one set
-// up.
+// Takes in the roster that came with a message. So a record never comes before news of its author,
+// nor a confirmation before news of the devices that were set up before it was given.
 pub fn Node.hear(edit self, sender: DeviceId, heard: Roster) {
+  claim @roster.id_limit() <= max((old @roster).id_limit(), heard.id_limit())
+  claim @roster.includes(heard)
+  claim every device: DeviceId {
+    sponsor = @roster.sponsor_of(device)
+    standing = @roster.standing_of(device)
+    (not @roster.knows(device) or (old @roster).knows(device) or heard.knows(device))
+      and (sponsor == (old @roster).sponsor_of(device) or sponsor == heard.sponsor_of(device))
+      and ((old @roster).knows(device) or sponsor == heard.sponsor_of(device))
+      and (standing == (old @roster).standing_of(device)
+        or standing == heard.standing_of(device)
+        or (device == @id and heard.standing_of(device) == :retired))
+  }
+
+  claim has_inherited(@confirmations, old @confirmations, @roster, old @roster)
+  claim every id, record in @store.records { (old @store).records.get(id) == record }
+  claim every candidate in @overheard { (old @overheard).has(candidate) }
+
+  // It only stops telling a peer of the devices once that peer has shown that it knows as much.
+  claim every peer in 0..@queues.size {
+    if @has_told_roster(peer) {
+      ((old self).has_told_roster(peer) and (old @roster).includes(@roster))
+        or (peer == sender and heard.includes(@roster))
+    }
+  }
+
   if not @roster.covers(heard) {
-    merged = @roster.merged(heard)
+    before = @roster
+    merged = before.merged(heard)
     is_due_to_be_wiped = merged.standing_of(@id) == :retired
     @adopt(if is_due_to_be_wiped { merged.with_standing(@id, :wiped) } else { merged })
+    inherit(edit @confirmations, edit @untold, @roster, before)
   }
 
   if heard.covers(@roster) { @is_roster_untold[sender] = false }
 }
 
+// Whether the new confirmations are just those that the newly heard devices' sponsors have.
+pub spec fn has_inherited(
+  confirmations: Set<Confirmation>,
+  old_confirmations: Set<Confirmation>,
+  roster: Roster,
+  old_roster: Roster,
+) -> Bool {
+  opaque
+
+  every confirmation: Confirmation {
+    confirmations.has(confirmation)
+      == (old_confirmations.has(confirmation)
+        or is_inherited(confirmation, confirmations, roster, old_roster))
+  }
+}
+
+pub spec fn is_inherited(
+  confirmation: Confirmation,
+  confirmations: Set<Confirmation>,
+  roster: Roster,
+  old_roster: Roster,
+) -> Bool {
+  not old_roster.knows(confirmation.device)
+    and roster.sponsor_of(confirmation.device) is some(sponsor)
+    and confirmations.has(Confirmation { ..confirmation, device: sponsor })
+}
+
+// If a device had been set up before its sponsor got a marker, then news of it would have come with
+// the sponsor's confirmation. So one that's only heard of afterward started with the marker, and
+// clean. This is what keeps a complete erasure complete.
+fn inherit(
+  edit confirmations: Set<Confirmation>,
+  edit untold: List<Set<CandidateId>>,
+  roster: Roster,
+  old_roster: Roster,
+) {
+  claim has_inherited(confirmations, old confirmations, roster, old_roster)
+  claim is_only_news_untold(untold, confirmations, old untold, old confirmations)
+  claim is_news_untold(untold, confirmations, old untold, old confirmations)
+  claim every earlier in old confirmations { confirmations.has(earlier) }
+  claim every confirmation in confirmations {
+    (old confirmations).has(confirmation)
+      or (not old_roster.knows(confirmation.device)
+        and any earlier in old confirmations { earlier.candidate == confirmation.candidate })
+  }
+
+  for device in 0..roster.id_limit() {
+    invariant every confirmation: Confirmation {
+      confirmations.has(confirmation)
+        == ((old confirmations).has(confirmation)
+          or (confirmation.device < device
+            and is_inherited(confirmation, confirmations, roster, old_roster)))
+    }
+
+    invariant is_only_news_untold(untold, confirmations, old untold, old confirmations)
+    invariant is_news_untold(untold, confirmations, old untold, old confirmations)
+    invariant every confirmation in confirmations {
+      any earlier in old confirmations { earlier.candidate == confirmation.candidate }
+    }
+
+    if old_roster.knows(device) { continue }
+    sponsor = roster.sponsor_of(device) else continue
+    confirmed = confirmations.keys().filter(confirmation => confirmation.device == sponsor)
+    confirm_all(edit confirmations, edit untold, device, confirmed.map(given => given.candidate))
+  }
+}
+
+// Whether each erasure that has become untold has a new confirmation.
+spec fn is_only_news_untold(
+  untold: [Set<CandidateId>],
+  confirmations: Set<Confirmation>,
+  old_untold: [Set<CandidateId>],
+  old_confirmations: Set<Confirmation>,
+) -> Bool {
+  untold.size == old_untold.size and every peer, candidates in untold {
+    every candidate in candidates {
+      old_untold[peer].has(candidate) or any confirmation in confirmations {
+        confirmation.candidate == candidate and not old_confirmations.has(confirmation)
+      }
+    }
+  }
+}
+
+fn confirm_all(
+  edit confirmations: Set<Confirmation>,
+  edit untold: List<Set<CandidateId>>,
+  device: DeviceId,
+  candidates: [CandidateId],
+) {
+  claim every confirmation: Confirmation {
+    confirmations.has(confirmation)
+      == ((old confirmations).has(confirmation)
+        or (confirmation.device == device and candidates.has(confirmation.candidate)))
+  }
+
+  claim is_only_news_untold(untold, confirmations, old untold, old confirmations)
+  claim is_news_untold(untold, confirmations, old untold, old confirmations)
+
+  for at, candidate in candidates {
+    invariant every confirmation: Confirmation {
+      confirmations.has(confirmation)
+        == ((old confirmations).has(confirmation)
+          or (confirmation.device == device and candidates[..at].has(confirmation.candidate)))
+    }
+
+    invariant is_only_news_untold(untold, confirmations, old untold, old confirmations)
+    invariant is_news_untold(untold, confirmations, old untold, old confirmations)
+
+    if confirmations.add(Confirmation { candidate, device }) {
+      tell_everyone(edit untold, candidate)
+    }
+  }
+}
+
 // Moves on to a roster that has news.
 fn Node.adopt(edit self, take roster: Roster) {
+  proved require roster.includes(@roster) and roster.id_limit() >= @roster.id_limit()
+  proved require roster.standing_of(@id) != :retired
+
+  claim identical(@roster.value, old roster)
+  claim every peer in 0..@queues.size { not @has_told_roster(peer) }
+  claim identical(@confirmations, old @confirmations)
+  claim @is_wiped() or identical(@store, old @store)
+  claim every candidate in @overheard { (old @overheard).has(candidate) }
+
   before = replace(edit @roster, Frozen.of(roster))
   size = @roster.id_limit()
   @queues.grow_to(size, Shelf())
   @untold.grow_to(size, @forgotten)
   @is_roster_untold = List.filled(size, true)
 
-  is_wiped = @roster.standing_of(@id) == :wiped
-  if is_wiped { @store = Shelf() }
-  for device, edit queue in @queues {
-    if is_wiped or not is_peer(@roster, @id, device) {
-      queue = Shelf()
+  if @roster.standing_of(@id) == :wiped {
+    @store = Shelf()
+    @queues = List.filled(size, Shelf())
+  } else {
+    requeue(edit @queues, @id, @store, @forgotten, @roster, before)
+  }
+
+  @overhear(@overheard.keys())
+}
+
+// Drops the queues for retired devices, and queues each record that the new roster makes owed.
+fn requeue(
+  edit queues: List<Shelf>,
+  device: DeviceId,
+  store: Shelf,
+  forgotten: Set<CandidateId>,
+  roster: Roster,
+  old_roster: Roster,
+) {
+  claim queues.size == old queues.size
+  claim every peer, queue in queues {
+    if is_peer(roster, device, peer) {
+      queue.adds_to((old queues)[peer], store, forgotten) and every id, _ in store.records {
+        queue.records.has(id) or not is_newly_owed(roster, old_roster, device, peer, id)
+      }
     } else {
-      for id, record in @store.records {
-        if owes(@roster, @id, device, id) and not owes(before, @id, device, id) {
-          queue.add(record, @forgotten)
-        }
-      }
+      queue.records.is_empty()
     }
   }
 
-  for device in 0..size {
-    if before.knows(device) { continue }
-    sponsor = @roster.sponsor_of(device) else continue
-
-    // If the sponsor had set this one up before it got a marker, then news of that would have come
-    // with its confirmation. So this one started with the marker, and clean.
-    for candidate in @forgotten {
-      if @confirmations.has(Confirmation { candidate, device: sponsor }) {
-        @confirmations.add(Confirmation { candidate, device })
-        tell_everyone(edit @untold, candidate)
-      }
+  for peer, edit queue in queues {
+    if is_peer(roster, device, peer) {
+      ids = store.records.keys().filter(id => is_newly_owed(roster, old_roster, device, peer, id))
+      queue.add_from(store, ids, forgotten)
+    } else {
+      queue = Shelf()
     }
   }
+}
 
-  for candidate in @overheard.difference(@forgotten) { @overhear(candidate) }
+fn is_newly_owed(
+  roster: Roster,
+  old_roster: Roster,
+  device: DeviceId,
+  other: DeviceId,
+  id: RecordId,
+) -> Bool {
+  owes(roster, device, other, id) and not owes(old_roster, device, other, id)
 }
 
 pub fn Node.retire(edit self, device: DeviceId) {
   require device != @id and @roster.knows(device)
+
+  claim @roster.standing_of(device) != :in_service
+  claim @roster.id_limit() == (old @roster).id_limit()
+  claim every other: DeviceId {
+    standing = @roster.standing_of(other)
+    @roster.knows(other) == (old @roster).knows(other)
+      and @roster.sponsor_of(other) == (old @roster).sponsor_of(other)
+      and (standing == (old @roster).standing_of(other)
+        or (other == device and standing == :retired))
+  }
+
+  claim every peer in 0..@queues.size {
+    if @has_told_roster(peer) {
+      (old self).has_told_roster(peer) and identical(@roster, old @roster)
+    }
+  }
+
+  claim identical(@confirmations, old @confirmations)
+  claim every id, record in @store.records { (old @store).records.get(id) == record }
+  claim every candidate in @overheard { (old @overheard).has(candidate) }
 
   if @roster.standing_of(device) == :in_service { @adopt(@roster.with_standing(device, :retired)) }
 }
 
 // Sets up a new device from this one's disk, and returns it.
 pub fn Node.set_up(edit self, newcomer: DeviceId) -> Node {
-  require not @is_wiped()
+  require not @is_wiped() and newcomer >= @roster.id_limit()
+
+  claim identical(@roster.value, (old @roster).with_newcomer(newcomer, sponsor: @id))
+  claim identical(@store, old @store)
+  claim every candidate in @overheard { (old @overheard).has(candidate) }
+  claim every peer in 0..@queues.size { not @has_told_roster(peer) }
+  claim every peer: DeviceId {
+    every id: RecordId {
+      if @has_handed_over(peer, id) { peer == newcomer or (old self).has_handed_over(peer, id) }
+    }
+  }
+
+  // The newcomer starts as having confirmed each erasure whose marker this device has.
+  claim every confirmation: Confirmation {
+    @confirmations.has(confirmation)
+      == ((old @confirmations).has(confirmation)
+        or (confirmation.device == newcomer and @forgotten.has(confirmation.candidate)))
+  }
+
+  claim result.id == newcomer and result.is_copy_of(self)
 
   @adopt(@roster.with_newcomer(newcomer, sponsor: @id))
   @queues[newcomer] = Shelf()
+  candidates = @forgotten.keys()
+  prove every candidate: CandidateId { candidates.has(candidate) == @forgotten.has(candidate) }
+  confirm_all(edit @confirmations, edit @untold, newcomer, candidates)
+  prove every candidate in @forgotten {
+    @confirmations.has(Confirmation { candidate, device: newcomer })
+  }
+
+  @copy_for(newcomer)
+}
+
+// Whether this knows all that its sponsor does, and has each of its records without the text that's
+// forgotten. It has told nobody anything, and takes no record as sent that its sponsor doesn't.
+pub spec fn Node.is_copy_of(self, sponsor: Node) -> Bool {
+  identical(@roster, sponsor.roster)
+    and identical(@forgotten, sponsor.forgotten)
+    and identical(@overheard, sponsor.overheard)
+    and identical(@confirmations, sponsor.confirmations)
+    and (every id: RecordId { @store.records.has(id) == sponsor.store.records.has(id) })
+    and (every id, record in @store.records {
+      record.agrees_with(sponsor.store.records[id], @forgotten)
+    })
+    and every peer: DeviceId {
+      not @has_told_roster(peer)
+        and (every candidate in @forgotten { not @has_told(peer, candidate) })
+        and every id: RecordId {
+          if @has_handed_over(peer, id) {
+            peer == sponsor.id or id.author == @id or sponsor.has_handed_over(peer, id)
+          }
+        }
+    }
+}
+
+fn Node.copy_for(self, newcomer: DeviceId) -> Node {
+  proved require not @is_wiped() and is_peer(@roster, @id, newcomer)
+  proved require @queues[newcomer].records.is_empty()
+  proved require every candidate in @forgotten {
+    @confirmations.has(Confirmation { candidate, device: newcomer })
+  }
+
+  claim result.id == newcomer and result.is_copy_of(self)
 
   // The sweep may not have reached the store yet.
   var store = @store
   store.scrub(@forgotten)
-  for candidate in @forgotten {
-    @confirmations.add(Confirmation { candidate, device: newcomer })
-    tell_everyone(edit @untold, candidate)
-  }
 
   // The newcomer has heard of the same retirements, so it passes those devices' records on too.
   queues = @queues.map(queue => queue.copy_without(@id, @forgotten))
+  prove every queue in queues {
+    every candidate in @forgotten { not queue.reveals(candidate) }
+  }
+
+  prove every peer, queue in queues {
+    every id, record in queue.records { has_copy_of(store, record, @forgotten) }
+  } by {
+    prove @queues[peer].records.has(id) and @store.records.has(id)
+    records.scrubbed_copies_agree(
+      record,
+      @queues[peer].records[id],
+      store.records[id],
+      @store.records[id],
+      @forgotten,
+    )
+  }
+
   Node {
     id: newcomer,
     roster: @roster,

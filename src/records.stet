@@ -83,6 +83,21 @@ pub spec fn Record.agrees_with(self, other: Record, forgotten: Set<CandidateId>)
   }
 }
 
+// Two copies that agree still do once each is scrubbed.
+pub proof fn scrubbed_copies_agree(
+  first: Record,
+  first_before: Record,
+  second: Record,
+  second_before: Record,
+  forgotten: Set<CandidateId>,
+) {
+  require first_before.agrees_with(second_before, forgotten)
+  require first.is_scrubbed_from(first_before, forgotten)
+  require second.is_scrubbed_from(second_before, forgotten)
+
+  claim first.agrees_with(second, forgotten)
+}
+
 // An erased passage keeps its place and its opaque ids, so that the entries after it don't move up,
 // and so that whatever cites it later is known to be derived from the same candidates.
 pub fn Record.scrub(edit self, forgotten: Set<CandidateId>) {

@@ -21,6 +21,8 @@ pub type Roster {
   sponsors: List<DeviceId?> = [],  // For each later device that it has heard of, who set that up.
   standings: List<Standing> = [],  // Any device past the end is in service.
 }
+  claim @standings.size <= max(@founder_count, @sponsors.size)
+
   // No device is heard of before the one that set it up.
   claim every device, sponsor in @sponsors {
     if sponsor is some(earlier) {
@@ -57,9 +59,17 @@ pub fn Roster.devices(self) -> List<DeviceId> {
 }
 
 // Whether this roster has all the news that the other has.
+pub spec fn Roster.includes(self, other: Roster) -> Bool {
+  every device: DeviceId {
+    (not other.knows(device) or @knows(device))
+      and Int(@standing_of(device)) >= Int(other.standing_of(device))
+  }
+}
+
 pub fn Roster.covers(self, other: Roster) -> Bool {
-  if @founder_count < other.founder_count { return false }
-  for device in 0..other.sponsors.size {
+  claim result == @includes(other)
+
+  for device in min(@founder_count, other.id_limit())..other.id_limit() {
     if other.knows(device) and not @knows(device) { return false }
   }
 
@@ -71,6 +81,13 @@ pub fn Roster.covers(self, other: Roster) -> Bool {
 }
 
 pub fn Roster.merged(self, other: Roster) -> Roster {
+  claim result.id_limit() == max(@id_limit(), other.id_limit())
+  claim every device: DeviceId {
+    result.knows(device) == (@knows(device) or other.knows(device))
+      and result.sponsor_of(device) == (@sponsor_of(device) else other.sponsor_of(device))
+      and result.standing_of(device) == later_of(@standing_of(device), other.standing_of(device))
+  }
+
   size = max(@sponsors.size, other.sponsors.size)
   Roster {
     founder_count: max(@founder_count, other.founder_count),
@@ -84,6 +101,14 @@ pub fn Roster.merged(self, other: Roster) -> Roster {
 pub fn Roster.with_newcomer(self, newcomer: DeviceId, sponsor: DeviceId) -> Roster {
   require @knows(sponsor) and newcomer >= @id_limit()
 
+  claim result.id_limit() == newcomer + 1 and result.standing_of(newcomer) == :in_service
+  claim every device: DeviceId {
+    result.knows(device) == (@knows(device) or device == newcomer)
+      and result.sponsor_of(device)
+        == (if device == newcomer { some(sponsor) } else { @sponsor_of(device) })
+      and result.standing_of(device) == @standing_of(device)
+  }
+
   var sponsors = @sponsors
   sponsors.grow_to(newcomer, none)
   sponsors.push(sponsor)
@@ -92,6 +117,13 @@ pub fn Roster.with_newcomer(self, newcomer: DeviceId, sponsor: DeviceId) -> Rost
 
 pub fn Roster.with_standing(self, device: DeviceId, standing: Standing) -> Roster {
   require @knows(device) and @standing_of(device).is_before(standing)
+
+  claim result.id_limit() == @id_limit()
+  claim every other: DeviceId {
+    result.knows(other) == @knows(other)
+      and result.sponsor_of(other) == @sponsor_of(other)
+      and result.standing_of(other) == if other == device { standing } else { @standing_of(other) }
+  }
 
   var standings = @standings
   standings.grow_to(device + 1, :in_service)

@@ -32,6 +32,22 @@ pub fn Shelf.add(edit self, record: Record, forgotten: Set<CandidateId>) {
   if not @records.has(record.id) { @records[record.id] = record.scrubbed(forgotten) }
 }
 
+// Whether this is `before`, with nothing more but scrubbed copies of the other shelf's records.
+pub spec fn Shelf.adds_to(self, before: Shelf, other: Shelf, forgotten: Set<CandidateId>) -> Bool {
+  (every id, record in before.records { @records.get(id) == record })
+    and every id, record in @records {
+      before.records.has(id)
+        or (other.records.get(id) is some(original)
+          and record.is_scrubbed_from(original, forgotten))
+    }
+}
+
+pub fn Shelf.add_from(edit self, other: Shelf, ids: [RecordId], forgotten: Set<CandidateId>) {
+  claim @adds_to(old self, other, forgotten) and every id in ids { @records.has(id) }
+
+  for id in ids { @add(other.records[id], forgotten) }
+}
+
 pub fn Shelf.remove(edit self, id: RecordId) {
   claim not @records.has(id)
   claim every other: RecordId {
@@ -63,6 +79,8 @@ pub fn Shelf.copy_without(self, author: DeviceId, forgotten: Set<CandidateId>) -
   }
 
   claim every id, record in result.records { record.is_scrubbed_from(@records[id], forgotten) }
+
+  claim every candidate in forgotten { not result.reveals(candidate) }
 
   var shelf = Shelf { records: @records.filter((id, _) => id.author != author) }
   shelf.scrub(forgotten)

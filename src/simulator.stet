@@ -95,9 +95,21 @@ pub fn Simulator.settle(edit self) -> Tally {
   // device, and every record has arrived. That it does stop is only tested.
   claim if @can_reach_all() { @cluster.is_finished() }
 
+  // And if the devices on any one's roster that are in service can be reached, they have the same
+  // records and markers, and none is waiting for another.
+  claim every viewer in 0..@conditions.size {
+    if @can_reach_in_service(viewer) { @cluster.agrees_in_service(viewer) }
+  }
+
   faults = replace(edit @faults, Faults {})
   while @has_work() or @has_packet_due_by(@now + 1) { @tick() }
   prove if @can_reach_all() { @cluster.is_finished() } by { cluster.idle_means_finished(@cluster) }
+  prove every viewer in 0..@conditions.size {
+    if @can_reach_in_service(viewer) { @cluster.agrees_in_service(viewer) }
+  } by {
+    cluster.quiet_means_agreed(@cluster, viewer)
+  }
+
   @faults = faults
   @take_tally()
 }
@@ -125,8 +137,19 @@ spec fn Simulator.can_reach_all(self) -> Bool {
   every condition in @conditions { condition.is_online and condition.is_running }
 }
 
+// A wiped device shows no roster, so it doesn't count as a viewer.
+spec fn Simulator.can_reach_in_service(self, viewer: DeviceId) -> Bool {
+  @cluster.shows_in_service(viewer, viewer) and every device in 0..@conditions.size {
+    if @cluster.shows_in_service(viewer, device) { @is_reachable(device) }
+  }
+}
+
 fn Simulator.has_work(self) -> Bool {
-  claim if @can_reach_all() and not result { @cluster.is_idle() }
+  claim result or every device in 0..@conditions.size {
+    every peer in 0..@conditions.size {
+      if @is_reachable(device) and @is_reachable(peer) { @cluster.is_quiet(device, peer) }
+    }
+  }
 
   for device, node in @cluster.nodes {
     if @conditions[device].is_running and node.is_sweeping() { return true }
