@@ -611,6 +611,19 @@ pub fn Cluster.sweep(edit self, device: DeviceId) {
   proof queues_follow_the_store(@nodes[device], @history, @requests)
   proof adds_nothing_by_ids(before[device], @nodes[device], @history, @requests)
   proof told_peers_missed_nothing(before, before[device], @nodes[device])
+
+  // No device has lost a record, and nothing has left a queue.
+  prove every peer: DeviceId {
+    every record: RecordId {
+      if has_had(before, peer, record) { has_had(@nodes, peer, record) }
+    }
+  }
+
+  prove every peer: DeviceId {
+    every record: RecordId {
+      if @nodes[device].has_handed_over(peer, record) { has_had(before, peer, record) }
+    }
+  }
 }
 
 pub fn Cluster.restart(edit self, device: DeviceId) { @nodes[device].restart() }

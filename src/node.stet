@@ -595,11 +595,7 @@ pub fn Node.receive(edit self, sender: DeviceId, message: Message) -> Message? {
       @overhear(erased_for)
       if not @store.records.has(record.id) {
         @store.add(record, @forgotten)
-        for peer, edit queue in @queues {
-          if peer != sender and owes(@roster, @id, peer, record.id) {
-            queue.add(record, @forgotten)
-          }
-        }
+        pass_on(edit @queues, @id, sender, record, @forgotten, @roster)
       }
 
       :record_stored(record.id)
@@ -618,6 +614,33 @@ pub fn Node.receive(edit self, sender: DeviceId, message: Message) -> Message? {
     }
     :roster => :roster_stored
     :roster_stored => none
+  }
+}
+
+// Queues a retired device's record for each peer but the one that sent it.
+fn pass_on(
+  edit queues: List<Shelf>,
+  device: DeviceId,
+  sender: DeviceId,
+  record: Record,
+  forgotten: Set<CandidateId>,
+  roster: Roster,
+) {
+  claim queues.size == old queues.size
+  claim every peer, queue in queues {
+    is_owed = peer != sender and owes(roster, device, peer, record.id)
+    before = (old queues)[peer]
+    every id: RecordId {
+      if is_owed and id == record.id and not before.records.has(id) {
+        queue.records.get(id) is some(queued) and queued.is_scrubbed_from(record, forgotten)
+      } else {
+        queue.records.get(id) == before.records.get(id)
+      }
+    }
+  }
+
+  for peer, edit queue in queues {
+    if peer != sender and owes(roster, device, peer, record.id) { queue.add(record, forgotten) }
   }
 }
 
