@@ -100,3 +100,37 @@ test "an erasure stays complete when news of later devices comes without its mar
   expect cluster.nodes[0].roster.devices() == [0, 1, 2, 3]
   expect cluster.status(0, ada) == :complete
 }
+
+test "a closed erasure only opens again for a device that a retired one set up" {
+  var cluster = Cluster(3)
+  cluster.retire(0, 2)
+  cluster.forget(0, ada)
+  cluster.sync([0, 1])
+  cluster.join(1)
+  cluster.join(2)
+  expect cluster.status(0, ada) == :closed([2])
+
+  for (newcomer, status) in [(3, Status.closed([2])), (4, Status.waiting_for([2, 4]))] {
+    for id in cluster.send(newcomer, 0) {
+      if cluster.packets.key_at(id).message == :roster { _ = cluster.deliver(id) }
+    }
+
+    expect cluster.nodes[0].roster.knows(newcomer) and cluster.status(0, ada) == status
+  }
+}
+
+test "a wiped device is a go-between for markers, but takes and is sent no records" {
+  var cluster = Cluster(3)
+  _ = cluster.write(2, :letter(ada, "Dear firm"))
+  late = cluster.send(2, 1)[0]
+  cluster.retire(0, 1)
+  cluster.sync([0, 1])
+  expect cluster.nodes[1].is_wiped() and cluster.deliver(late) is none
+
+  cluster.forget(0, ada)
+  cluster.sync([0, 1])
+  cluster.sync([1, 2])
+  cluster.sync([0, 1])
+  expect cluster.status(0, ada) == :complete
+  expect cluster.nodes[1].store.records.is_empty() and cluster.send(2, 1).is_empty()
+}
