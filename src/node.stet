@@ -108,7 +108,9 @@ pub type Node {
 
   // A device that has heard that it's retired is wiped, and holds nothing.
   claim @roster.standing_of(@id) != :retired
-  claim if @is_wiped() { @store.records.is_empty() }
+  claim if @is_wiped() {
+    @store.records.is_empty() and every queue in @queues { queue.records.is_empty() }
+  }
 
   // Nothing is queued for a device that's known to be retired.
   claim every peer, queue in @queues { is_peer(@roster, @id, peer) or queue.records.is_empty() }

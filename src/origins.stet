@@ -77,7 +77,6 @@ pub proof fn unheard_started_clean(
 
   claim roster.knows(device) or origins[device].markers.has(candidate)
 
-  unfold are_in_order(origins)
   if origins[device].sponsor is some(sponsor) {
     unheard_started_clean(sponsor, candidate, roster, confirmations, origins)
   }
@@ -100,8 +99,6 @@ pub proof fn inherited_started_clean(
 
   claim old_confirmations.has(confirmation) or started_clean(confirmation, origins)
 
-  unfold are_in_order(origins)
-  unfold has_inherited(confirmations, old_confirmations, roster, old_roster)
   if not old_confirmations.has(confirmation)
       and roster.sponsor_of(confirmation.device) is some(sponsor) {
     given = Confirmation { ..confirmation, device: sponsor }
@@ -118,8 +115,6 @@ pub proof fn clean_start_is_accounted_for(
   require roster.knows(confirmation.device)
 
   claim accounts_for(roster, confirmation, origins)
-
-  unfold are_in_order(origins)
 }
 
 // If an erasure was complete, then each device that's newly heard of inherits a confirmation.
@@ -141,7 +136,6 @@ pub proof fn newly_heard_has_confirmed(
     or not roster.knows(device)
     or confirmations.has(Confirmation { candidate, device })
 
-  unfold has_inherited(confirmations, old_confirmations, roster, old_roster)
   if roster.sponsor_of(device) is some(sponsor) {
     newly_heard_has_confirmed(
       sponsor, candidate, confirmations, old_confirmations, roster, old_roster, origins,
