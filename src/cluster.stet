@@ -668,6 +668,14 @@ pub fn Cluster.join(edit self, sponsor: DeviceId) {
 
   prove every node in @nodes + [newcomer] { told_peers_know(node, @nodes + [newcomer]) }
   @nodes.push(newcomer)
+
+  // The only new confirmations are the newcomer's own.
+  prove every confirmation: Confirmation {
+    if was_given(before, confirmation) { was_given(@nodes, confirmation) }
+  }
+
+  prove every confirmation in @nodes[sponsor].confirmations { was_given(@nodes, confirmation) }
+  prove every confirmation in @nodes[id].confirmations { was_given(@nodes, confirmation) }
 }
 
 pub fn Cluster.retire(edit self, device: DeviceId, retiree: DeviceId) {
@@ -693,8 +701,17 @@ pub fn Cluster.send(edit self, from: DeviceId, to: DeviceId) -> List<PacketId> {
       }
   }
 
+  messages = @nodes[from].messages_for(to)
+  prove every message in messages {
+    if message is :record(record, _) {
+      is_true_copy(record, @history, @requests) and every candidate in @nodes[from].forgotten {
+        not has_derived_text(record, candidate, @history)
+      }
+    }
+  }
+
   var sent = List<PacketId>()
-  for message in take @nodes[from].messages_for(to) {
+  for message in take messages {
     sent.push(remember(edit @packets, Packet { from, to, roster: @nodes[from].roster, message }))
   }
 
@@ -704,6 +721,7 @@ pub fn Cluster.send(edit self, from: DeviceId, to: DeviceId) -> List<PacketId> {
 // Hands any packet that was ever sent to its device, and returns the answer that this sends, if
 // any.
 pub fn Cluster.deliver(edit self, id: PacketId) -> PacketId? {
+  // A device hears the roster before it handles the message, and every claim holds in between.
   @deliver_roster(id)
   message = try @deliver_message(id)
   @answer(id, message)
@@ -767,7 +785,6 @@ fn Cluster.deliver_message(edit self, id: PacketId) -> Message? {
   spec before = @nodes
   answer = @nodes[packet.to].receive(packet.from, packet.message)
   proof queues_follow_the_store(@nodes[packet.to], @history, @requests)
-
   proof adds_nothing_by_ids(before[packet.to], @nodes[packet.to], @history, @requests)
 
   // No device has lost a record, and the sender has had any that the receiver won't send to it.
