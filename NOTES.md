@@ -4,9 +4,9 @@
 - **Does a request survive if only an empty slot of it left a retired device?** A laptop can send
   out an erased record, lose the marker's packet and never be seen again. The devices in service
   would then differ for good, one with the slot and another with the text, against rule 10. So we
-  assume that it does survive: an erased record says whose request erased it, and a device that knows
-  of any retirement takes that as the marker. A request that left no trace at all is lost with the
-  laptop, and has to be made again.
+  assume that it does survive: an erased record says whose request erased it, and a device that
+  knows of any retirement takes that as the marker. A request that left no trace at all is lost with
+  the laptop, and has to be made again.
 
 ## Rules that must always hold
 1. An erasure is reported complete only when every device has confirmed it or been wiped, even one
@@ -56,6 +56,8 @@
   sent to retired and wiped devices.
 - A device that hears of a new one queues all its own records for it, and those of retired devices,
   since it can't tell which the new one was given. The device that set it up queues none of them.
+- A device that passes on a retired one's record queues it for each device in service, even one that
+  may have it already, but not for the one that it has just come from.
 - A new device takes over, from the one that set it up, a copy of what's still queued of retired
   devices' records. It starts with nothing else queued.
 - Any packet brings all that its sender knew of devices, so a retired device can hear from any.

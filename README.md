@@ -5,6 +5,7 @@ forgotten, a marker with only opaque ids spreads between them. Each device erase
 from that candidate, including its queued messages and notes written offline afterward, and then
 confirms. This command plays a script on simulated devices, over a network that delays, loses and
 replays packets while devices crash, and reports what was erased and who is outstanding.
+Laptops can join, and one that's lost or handed in can be retired.
 
 Build it with `stet build`, and then try `tmp/main stories/ada.txt --seed 7`, or:
 
@@ -42,7 +43,7 @@ is a list of records with commas between, in which `final#2` is the second entry
 
 | Command | What it does |
 |-|-|
-| `devices DEVICE...` | Registers the devices. It comes first. |
+| `devices DEVICE...` | Registers the first devices. It comes first. |
 | `apply DEVICE RECORD CANDIDATE TEXT` | Files an application, which is a fresh one if the candidate had asked to be forgotten. |
 | `letter DEVICE RECORD CANDIDATE TEXT` | Files another letter under the candidate's latest application. |
 | `reply DEVICE RECORD SOURCES TEXT` | Writes a reply that quotes its sources. |
@@ -52,7 +53,7 @@ is a list of records with commas between, in which `final#2` is the second entry
 | `join DEVICE NEW` | Sets up NEW from that device's disk, with no text from anyone whose marker it has. |
 | `retire DEVICE OLD` | Takes OLD out of service for good. It's wiped when it hears. |
 | `report DEVICE` | Prints what that device has erased, and who it's still waiting for. |
-| `roster DEVICE` | Prints the devices that it has heard of. |
+| `roster DEVICE` | Prints the devices that it has heard of, each as in service, retired or wiped. |
 | `show DEVICE` | Prints the records and queued messages on that device's disk. |
 | `offline DEVICE`, `online DEVICE` | Cuts or restores its connection. It can still be written on. |
 | `crash DEVICE`, `restart DEVICE` | Stops it, or starts it again with only what's on its disk. |
@@ -61,16 +62,26 @@ is a list of records with commas between, in which `final#2` is the second entry
 | `settle` | Lets time pass with no new faults, until the devices have done all that they can. |
 | `replay` | Delivers every packet that was ever sent again, in a random order. |
 
+At first only DEVICE and any NEW know of a `join` or a `retire`, and the news travels as markers do.
+A retired device works as before until it hears. Then it's wiped, which counts as confirming every
+erasure, and it does nothing more but pass on news. The others pass on the records of its that they
+have. A report that's waiting only for retired devices says `closed, but not confirmed by ben
+(retired)`. That can still become complete, or incomplete again if a device that ben set up turns
+up.
+
 ## How it works
 Each passage names its sources, and carries the ids of all the candidates behind them, so a device
 can judge a late one without having seen those sources (src/drafts.stet). A device saves a marker,
 scrubs its store, scrubs its queues and only then confirms, and it passes on the markers and
-confirmations that it hears (src/node.stet). src/cluster.stet joins the devices, and has the claims
-about them all, and src/lineage.stet says what they mean by "derived". src/simulator.stet chooses
-the faults.
+confirmations that it hears (src/node.stet). Every packet carries its sender's roster
+(src/roster.stet), so a confirmation never arrives before news of the devices that were set up
+before it. Any that were set up afterward started clean (src/origins.stet). src/cluster.stet joins
+the devices, and has the claims about them all, and src/lineage.stet says what they mean by
+"derived". src/simulator.stet chooses the faults.
 
 ## What's proved, and what's only tested
-These are proved for any number of devices, and any order of delays, losses, replays and crashes.
+These are proved for any number of devices, and any order of delays, losses, replays, crashes,
+joins and retirements.
 A passage is "derived from a candidate" if its sources lead back, in any number of steps, to a
 letter that was filed under their id. Words about them in any other passage don't count. An erasure
 is of one id, and someone who applies again after asking has more than one.
@@ -79,16 +90,25 @@ is of one id, and someone who applies again after asking has more than one.
 - Every copy of a passage carries the ids of just those candidates that it's derived from. A
   shortlist entry has one.
 - A reply quotes the words that were written for each of its sources, and nothing else.
-- An erasure is complete only if every registered device has itself confirmed it. A device that has
-  confirmed holds no text derived from the candidate, stored or queued, and never does again.
-- The devices that are given as outstanding are just those whose confirmation hasn't been heard.
-- A device that has the marker stores, queues and sends no more text derived from the candidate.
+- An erasure is complete only if every device, even one that the reporter hasn't heard of, has
+  itself confirmed it or been wiped. Once it's complete on a device, it stays so there. A device
+  that has confirmed holds no text derived from the candidate, stored or queued, and never does
+  again.
+- The devices that are given as outstanding are just those on the roster whose confirmation or wipe
+  isn't known there. An erasure is closed just when there are some, and they're all retired.
+- A device that has the marker stores, queues and sends no more text derived from the candidate. A
+  device that it sets up gets each of its records, with none of that text, and counts as confirmed.
+- Only a device that another has retired is wiped, and it never again holds a record, stored or
+  queued. A device that has heard of a retirement queues and sends no records for that device.
 - Every copy of a passage, stored, queued or sent, keeps its place, and the text that it was written
   with unless it's derived from someone who asked. No device has a marker for someone who didn't.
-  Text that's erased from a stored or queued copy doesn't return to it.
-- A record stays in its author's queue for a device until that device has stored it. If every device
-  can be reached and `settle` ends, then each has every record, and knows every erasure is complete.
-- Only a new marker or confirmation gives a device a marker to send. A crash doesn't.
+  Text that's erased from a stored or queued copy doesn't return to it. Only a wipe takes a record
+  out of a store.
+- If `settle` ends, and every device that a roster shows in service can be reached, then those have
+  the same markers and a copy of the same records, and none is waiting for another. If every device
+  can be reached, then each knows that every erasure is complete, and each that isn't wiped has
+  every record whose author isn't.
+- Only a new marker, confirmation or device gives a device a marker to send. A crash doesn't.
 - A marker has no field but a candidate's id and devices' ids.
 - The passages that a report finds for a marker are just those in that device's store that have no
   text and carry that id.
@@ -97,6 +117,9 @@ The proofs begin with ids and drafts, and end before anything is printed. They d
 anything makes progress. These are only tested:
 - that `settle` ends, that devices do send and sweep, and that a fair draft is accepted. Random
   faulty histories are compared with a model that follows sources back to the letters.
+- that the devices in service end up with the same text in their copies, that a new device has its
+  records in its sponsor's order, that news of a retirement reaches the retired device, and that a
+  closed erasure stays closed when a device that has confirmed it sets up another
 - that the command gives each person the right id, and a fresh application a new one (64 random
   bits), so that the old erasure doesn't touch it. Random scripts are compared with a model that
   knows people only by name.
@@ -106,11 +129,14 @@ anything makes progress. These are only tested:
   words were
 - that the simulator really delays, reorders, loses and replays packets, and that its crashes lose
   what's in memory
-- reading scripts, and the lines that `report` and `show` print
+- reading scripts, and their mistakes, and the lines that `report`, `roster` and `show` print
 
-It isn't proved that the program never panics. Lookups are checked at run time, and so is the rule
-that a device never reuses a record's id. A check that fails stops the program.
+It isn't proved that the program never panics. Lookups are checked at run time, and so are the rules
+that a device never reuses a record's id, and that a wiped one doesn't write or set up another. A
+check that fails stops the program.
 
-The tests also run 8 devices with 5,000 candidates, which takes about 2 seconds and 135 MB. Each
+The tests also run 8 devices with 5,000 candidates, which takes about 2 seconds and 145 MB. Each
 sweep reads a whole store, so settling after each of 500 requests there takes about 5 seconds.
-Nothing is saved between runs. NOTES.md has the open questions and the smaller rules.
+Replacing all 8 laptops, one by one, takes about 6 seconds and 440 MB, since each join sends every
+marker round again, and each device passes a retired one's records to every other.
+Nothing is saved between runs. NOTES.md has the open question and the smaller rules.
