@@ -1,12 +1,13 @@
 # Notes
 
 ## Open questions about the spec
-- **Does a request survive if only an empty slot of it left a retired device?** A laptop can send
-  out an erased record, lose the marker's packet and never be seen again. The devices in service
-  would then differ for good, one with the slot and another with the text, against rule 10. So we
-  assume that it does survive: an erased record says whose request erased it, and a device that
-  knows of any retirement takes that as the marker. A request that left no trace at all is lost with
-  the laptop, and has to be made again.
+- **What should `reapply` do if the candidate has asked to be forgotten, but that device can still
+  read the letter?** It may be offline, or not have swept yet. The ticket says "as if those words
+  had been typed into `apply`", which would give them a fresh id, so they'd outlive the erasure on
+  every device, against rules 2, 3 and 6. Those rules win: the copy is under the letter's own id,
+  and is erased with it, even if the candidate has applied afresh since. There's no mistake, and a
+  device that has the marker stores it as already erased. So someone who has asked and wants another
+  job has to send their words again, for `apply`.
 
 ## Rules that must always hold
 1. An erasure is reported complete only when every device has confirmed it or been wiped, even one
@@ -28,6 +29,7 @@
    down to its packet counts and the faults that a seed gives.
 10. If, after `settle`, every device that a roster shows in service can be reached, they all have
     the same records and markers, and none is waiting for another.
+11. `reapply` changes no record that was already there.
 
 ## Other rules
 - A candidate is given a random id on applying, and quotes it in each letter and in the request to
@@ -47,8 +49,15 @@
   that they've had, with a marker for each, and any device can take it.
 - A `letter` after the request, with no fresh application, is under the old id, and is erased. So is
   a note that draws on both the old application and the fresh one.
+- What `reapply` files is derived from the same candidate as its letter, though it names no source.
+  It's never a fresh application, so it doesn't change the id that a later `letter` goes under.
+- The LETTER of `reapply` is a record's plain name, so `cv#1` and `cv,cv2` name no record.
+- A request survives if only an empty slot of it left a retired device: an erased record says whose
+  request erased it, and a device that knows of any retirement takes that as the marker. A request
+  that left no trace at all is lost with the laptop, and has to be made again.
 - A device can only cite records that have reached it.
-- What's written from an erased source is stored as already erased, with no error.
+- What's written from an erased source is stored as already erased, with no error. Only `reapply`
+  refuses one.
 - A reply quotes its sources' own lines, and not what they quoted. A source that's cited twice is
   quoted twice. Records are never edited.
 - A record travels only from its author, until that's retired, and then from any device that has it
