@@ -46,6 +46,7 @@ is a list of records with commas between, in which `final#2` is the second entry
 | `devices DEVICE...` | Registers the first devices. It comes first. |
 | `apply DEVICE RECORD CANDIDATE TEXT` | Files an application, which is a fresh one if the candidate had asked to be forgotten. |
 | `letter DEVICE RECORD CANDIDATE TEXT` | Files another letter under the candidate's latest application. |
+| `reapply DEVICE RECORD LETTER` | Files a new application for the candidate whose letter that is, with just its words. The device has to hold the letter, unerased. Any request that erases the letter erases the copy too, even one that was made before. |
 | `reply DEVICE RECORD SOURCES TEXT` | Writes a reply that quotes its sources. |
 | `note DEVICE RECORD SOURCES TEXT` | Writes a note. |
 | `shortlist DEVICE RECORD SOURCES TEXT...` | Writes a shortlist, with SOURCES and TEXT for each entry. |

@@ -9,11 +9,17 @@ pub data Writing { citations: List<Citation>, text: Text }
 
 pub type Draft =
   | letter(from: CandidateId, text: Text)
+  | copy_of(letter: RecordId)
   | reply(Writing)
   | note(Writing)
   | shortlist(entries: List<Writing>)
 
-pub type Refusal = no_sources | missing_source(Citation) | mixed_entry(position: Size)
+pub type Refusal =
+  | no_sources
+  | missing_source(Citation)
+  | mixed_entry(position: Size)
+  | not_a_letter(RecordId)
+  | erased_letter(RecordId)
 
 fn passage_at(store: Shelf, source: Source) -> read Passage? {
   record = try store.records.get(source.record)
@@ -225,10 +231,21 @@ fn derive_entries(store: Shelf, writings: [Writing]) -> List<Passage> {
   entries
 }
 
+// The copy keeps the letter's id, even if its candidate has asked to be forgotten and this device
+// has yet to hear or to sweep. Under a fresh id, the words would outlive the erasure.
+fn copy_letter(store: Shelf, id: RecordId) -> Passage {
+  letter = store.records.get(id) else fail Refusal.missing_source(Citation { record: id })
+  if letter.kind != :letter { fail Refusal.not_a_letter(id) }
+  [original] = letter.passages else panic("a letter has one passage")
+  [candidate] = original.candidates else panic("a letter carries one id")
+  text = original.text else fail Refusal.erased_letter(id)
+  Passage { sources: [], candidates: [candidate], text }
+}
+
 // The draft's sources have to be in `store`.
 pub fn compose(store: Shelf, id: RecordId, draft: Draft) -> Record {
   claim if succeeds {
-    result.id == id and (result.kind == :letter) == (draft is :letter(_, _))
+    result.id == id and (result.kind == :letter) == (draft is :letter(_, _) | :copy_of(_))
   }
 
   claim if succeeds { takes_ids_from_sources(result, store) }
@@ -240,7 +257,7 @@ pub fn compose(store: Shelf, id: RecordId, draft: Draft) -> Record {
     result.passages == [Passage { sources: [], candidates: [from], text: Body { own_words: text } }]
   }
 
-  claim if succeeds and draft is not :letter(_, _) {
+  claim if succeeds and draft is not :letter(_, _) | :copy_of(_) {
     every passage in result.passages {
       not passage.sources.is_empty() and inherits_only(passage, store)
     }
@@ -275,6 +292,7 @@ pub fn compose(store: Shelf, id: RecordId, draft: Draft) -> Record {
       letter = Passage { sources: [], candidates: [from], text: Body { own_words: text } }
       Record { id, kind: :letter, passages: [letter] }
     }
+    :copy_of(letter) => Record { id, kind: :letter, passages: [copy_letter(store, letter)] }
     :reply(writing) => {
       Record { id, kind: :reply, passages: [derive(store, writing, is_quoting: true)] }
     }

@@ -97,6 +97,10 @@ table Slip        | line: Str                       | message: Str {
   self_retirement | "retire a a"                    | "a can't retire itself"
   unknown_retiree | "retire a d"                    | "there's no device named 'd'"
   strange_request | "forget a cyd"                  | "'cyd' hasn't applied"
+  unknown_letter  | "reapply a cv3 memo"            | "there's no record named 'memo'"
+  two_letters     | "reapply a cv3 cv1,cv2"         | "there's no record named 'cv1,cv2'"
+  reused_for_copy | "reapply a cv2 cv1"             | "there's already a record named 'cv2'"
+  crashed_reapply | "reapply c cv3 cv1"             | "c has crashed, and needs a restart"
   bad_syntax      | "run"                           | "expected: run TICKS"
 }
 
@@ -719,6 +723,7 @@ test "a wiped device takes no orders, and its name stays used" with scenarios {
   start = "devices a b\napply b cv ada x\nretire a b\nsettle\nretire a b\n"
   order = each(
     "letter b l ada x",
+    "reapply b cv2 cv",
     "note b n cv x",
     "forget b ada",
     "report b",
@@ -933,5 +938,151 @@ test "a request survives if just an erased record left the lost laptop" with sce
       `  marker 8b55c6610d34bec5 (ada): closed, but not confirmed by ben (retired)`,
       `    erased letter cv`,
     ]
+  })
+}
+
+test "a reapplication travels as a letter with no sources" with scenarios {
+  script = """
+    devices office ben
+    apply office cv ada "I write compilers"
+    reapply office cv2 cv
+    settle
+    show ben
+    """
+
+  expect_output(script, """
+    ben holds 2 records
+      letter cv: "I write compilers"
+      letter cv2: "I write compilers"
+    """)
+}
+
+test "any letter can be used again offline, and the copy can be quoted" with scenarios {
+  script = """
+    devices office ben
+    apply office cv ada "I write compilers"
+    letter office newer ada "I write databases too"
+    settle
+    offline ben
+    reapply ben cv2 newer
+    reapply ben cv3 cv2
+    reply ben invite cv3 "Come on Monday"
+    show ben
+    """
+
+  expect_output(script, """
+    ben (offline) holds 5 records
+      letter cv: "I write compilers"
+      letter newer: "I write databases too"
+      letter cv2: "I write databases too"
+      letter cv3: "I write databases too"
+      reply invite from cv3: "> I write databases too / Come on Monday"
+      queued for office:
+        letter cv2: "I write databases too"
+        letter cv3: "I write databases too"
+        reply invite from cv3: "> I write databases too / Come on Monday"
+    """)
+}
+
+test "a reapplication is its candidate's own, and is erased with them" with scenarios {
+  script = """
+    devices office ben
+    apply office cv ada "I write compilers"
+    apply office bob-cv bob "I run data centres"
+    reapply office cv2 cv
+    reapply office bob-cv2 bob-cv
+    shortlist office final cv,cv2 "Ada: hire" bob-cv2 "Bob: maybe"
+    settle
+    forget ben ada
+    settle
+    report office
+    show office
+    """
+
+  expect_output(script, """
+    office knows of 1 erasure
+      marker 458df629d8b843a8 (ada): complete, confirmed by every device
+        erased letter cv
+        erased letter cv2
+        erased shortlist final#1
+    office holds 5 records
+      letter cv: [erased]
+      letter bob-cv: "I run data centres"
+      letter cv2: [erased]
+      letter bob-cv2: "I run data centres"
+      shortlist final#1 from cv,cv2: [erased]
+      shortlist final#2 from bob-cv2: "Bob: maybe"
+    """)
+}
+
+test "a new device can reapply with a wiped device's letter" with scenarios {
+  script = """
+    devices office ben
+    apply ben cv ada "I write compilers"
+    settle
+    retire office ben
+    settle
+    join office cleo
+    reapply cleo cv2 cv
+    settle
+    show office
+    """
+
+  expect_output(script, """
+    office holds 2 records
+      letter cv: "I write compilers"
+      letter cv2: "I write compilers"
+    """)
+}
+
+test "only a letter can be used to reapply" with scenarios {
+  verb = each("note", "reply", "shortlist")
+  input = """
+    devices office
+    apply office cv ada "I write compilers"
+    {verb} office thought cv "Strong"
+    reapply office cv2 thought
+    show office
+    """
+
+  with_tool(() => {
+    expect run_command("", input: input)
+      == CommandResult { exit_code: 1, stderr: "forget: line 4: 'thought' isn't a letter\n" }
+  })
+}
+
+test "a device can't reapply with a letter that hasn't reached it" with scenarios {
+  input = """
+    devices office ben
+    apply office cv ada "I write compilers"
+    show ben
+    reapply ben cv2 cv
+    show ben
+    """
+
+  with_tool(() => {
+    expect run_command("", input: input) == CommandResult {
+      exit_code: 1,
+      stdout: "ben holds 0 records\n",
+      stderr: "forget: line 4: ben doesn't have 'cv'\n",
+    }
+  })
+}
+
+test "an erased letter can't be used to reapply" with scenarios {
+  input = """
+    devices office
+    apply office cv ada "I write compilers"
+    forget office ada
+    settle
+    reapply office cv2 cv
+    show office
+    """
+
+  with_tool(() => {
+    expect run_command("", input: input) == CommandResult {
+      exit_code: 1,
+      stderr: "forget: line 5: 'cv' has been erased, so there are no words to use\n",
+    }
   })
 }

@@ -91,6 +91,7 @@ fn Runner.write(edit self, device: DeviceId, record: Str, content: Content) {
   draft: Draft = match content {
     :application(candidate, text) => :letter(@id_for_application(candidate), text)
     :letter(candidate, text) => :letter(@id_for_letter(candidate), text)
+    :reapplication(letter) => :copy_of(@names.record(letter))
     :reply(wording) => :reply(@resolve(wording))
     :note(wording) => :note(@resolve(wording))
     :shortlist(entries) => :shortlist(entries.map(wording => @resolve(wording)))
@@ -149,5 +150,9 @@ fn Runner.explain(self, refusal: Refusal, device: Str) -> Text {
       "{device} doesn't have '{@names.record_name(citation.record)}{entry}'"
     }
     :mixed_entry(position) => "entry {position + 1} draws on more than one candidate"
+    :not_a_letter(record) => "'{@names.record_name(record)}' isn't a letter"
+    :erased_letter(record) => {
+      "'{@names.record_name(record)}' has been erased, so there are no words to use"
+    }
   }
 }

@@ -10,6 +10,7 @@ pub data Wording { mentions: List<Mention>, text: Text }
 pub type Content =
   | application(candidate: Text, text: Text)
   | letter(candidate: Text, text: Text)
+  | reapplication(letter: Text)
   | reply(Wording)
   | note(Wording)
   | shortlist(List<Wording>)
@@ -41,6 +42,7 @@ table Verb  | operands: Str {
   devices   | "DEVICE..."
   apply     | "DEVICE RECORD CANDIDATE TEXT"
   letter    | "DEVICE RECORD CANDIDATE TEXT"
+  reapply   | "DEVICE RECORD LETTER"
   reply     | "DEVICE RECORD SOURCES TEXT"
   note      | "DEVICE RECORD SOURCES TEXT"
   shortlist | "DEVICE RECORD SOURCES TEXT [SOURCES TEXT]..."
@@ -82,6 +84,7 @@ fn parse_step(verb: Verb, operands: [Text]) -> Step? {
     (:letter, [device, record, candidate, text]) => {
       write_step(device, record, :letter(candidate, text))
     }
+    (:reapply, [device, record, letter]) => write_step(device, record, :reapplication(letter))
     (:reply, [device, record, sources, text]) => {
       write_step(device, record, :reply(parse_wording(sources, text)))
     }

@@ -28,6 +28,8 @@ test "faults come in any order, and those left out are off" {
 test "a mistake says what was expected" {
   expect mistake_in("erase ada") == "there's no command named 'erase'"
   expect mistake_in("forget ada") == "expected: forget DEVICE CANDIDATE"
+  expect mistake_in(each("reapply ana cv2", "reapply ana cv2 cv Hello"))
+    == "expected: reapply DEVICE RECORD LETTER"
   expect mistake_in("settle down") == "expected: settle"
   expect mistake_in("devices") == "expected: devices DEVICE..."
   expect mistake_in(each("shortlist ana final", "shortlist ana final cv Keen call"))
