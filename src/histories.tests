@@ -92,6 +92,17 @@ fn History.write_letter(edit self, device: DeviceId, candidate: CandidateId) {
   @write(device, :letter(candidate, text), [written])
 }
 
+// Copies one of the letters that can be read on the device, if there is one.
+fn History.copy_letter(edit self, device: DeviceId) {
+  letters = @simulator.cluster.nodes[device].store.records.filter_map((id, record) => {
+    if record.kind == :letter and record.passages[0].text is not none { id } else { none }
+  })
+
+  if letters.is_empty() { return }
+  letter = letters[@rng.below(letters.size)]
+  @write(device, :copy_of(letter), @written[letter])
+}
+
 fn History.write_shortlist(edit self, device: DeviceId) {
   var entries = List<Writing>(), passages = List<Written>()
   for _ in 0..3 {
@@ -166,7 +177,7 @@ fn History.step(edit self) {
   person = @rng.below(people)
   condition = @simulator.conditions[device]
   has_records = not @simulator.cluster.nodes[device].store.records.is_empty()
-  match @rng.below(30) {
+  match @rng.below(32) {
     0..=9 => _ = @simulator.run(@rng.between(1, 3))
     10 => @settle()
     11 => @replay()
@@ -195,6 +206,7 @@ fn History.step(edit self) {
       @write(device, :reply(writing), [written])
     }
     27..=29 if has_records => @write_shortlist(device)
+    30..=31 => @copy_letter(device)
     else => {}
   }
 }

@@ -1086,3 +1086,80 @@ test "an erased letter can't be used to reapply" with scenarios {
     }
   })
 }
+
+test "a copy that's made before the marker arrives is erased with its letter" with scenarios {
+  script = """
+    devices office ben
+    apply office cv ada "I write compilers"
+    settle
+    offline ben
+    forget office ada
+    settle
+    reapply ben cv2 cv
+    reapply ben cv3 cv2
+    reply ben invite cv3 "Come on Monday"
+    online ben
+    settle
+    report office
+    show ben
+    """
+
+  expect_output(script, """
+    office knows of 1 erasure
+      marker 458df629d8b843a8 (ada): complete, confirmed by every device
+        erased letter cv
+        erased letter cv2
+        erased letter cv3
+        erased reply invite
+    ben holds 4 records
+      letter cv: [erased]
+      letter cv2: [erased]
+      letter cv3: [erased]
+      reply invite from cv3: [erased]
+    """)
+}
+
+test "a copy that's made between the marker and the sweep never has text" with scenarios {
+  script = """
+    devices office ben
+    apply office cv ada Secret
+    settle
+    forget office ada
+    reapply office cv2 cv
+    show office
+    """
+
+  expect_output(script, """
+    office holds 2 records
+      letter cv: "Secret"
+      letter cv2: [erased]
+      queued for ben:
+        letter cv2: [erased]
+    """)
+}
+
+test "a fresh application revives no old letter, and its own can be used again" with scenarios {
+  script = """
+    devices office ben
+    apply office cv ada Secret
+    settle
+    offline ben
+    forget office ada
+    apply ben fresh ada "Hello again"
+    reapply ben fresh2 fresh
+    reapply ben cv2 cv
+    letter ben more ada "And also"
+    online ben
+    settle
+    show office
+    """
+
+  expect_output(script, """
+    office holds 5 records
+      letter cv: [erased]
+      letter fresh: "Hello again"
+      letter fresh2: "Hello again"
+      letter cv2: [erased]
+      letter more: "And also"
+    """)
+}

@@ -75,6 +75,43 @@ fn Story.write_from_sources(edit self, verb: Str, device: Str) {
   @entries[name] = Entry { heading: "{verb} {name} from {first},{second}", spells, text }
 }
 
+// Tries to reapply with any record on the device. A copy belongs to the same spell as its letter.
+fn Story.reapply(edit self, device: Str) {
+  choices = @passages_on(device)
+  if choices.is_empty() { return }
+  passage = @pick(choices)
+  (original, letter) = (@entries[passage], passage.cut('#').0)
+  name = "r{@entries.size}"
+  line = "reapply {device} {name} {letter}"
+  before = @play("show {device}")
+  if not original.heading.starts_with("letter") {
+    expect @play(line) fails Mistake { message: "'{letter}' isn't a letter" }
+  } else if before.has("  letter {letter}: [erased]") {
+    message = "'{letter}' has been erased, so there are no words to use"
+    expect @play(line) fails Mistake { message: message }
+  } else {
+    @check_against_apply(line, device, name, original)
+    expect @play(line).is_empty()
+    @entries[name] = Entry { ..original, heading: "letter {name}" }
+  }
+
+  expect other_copies(@play("show {device}"), name) == other_copies(before, name)
+}
+
+// The lines of `show` for the stored and queued copies of all but one letter.
+fn other_copies(shown: [Text], letter: Str) -> List<Text> {
+  shown.filter(line => line.contains(": ") and not line.contains("letter {letter}: "))
+}
+
+// Unless a request covers the letter, the devices end up just as if it had been typed in again.
+fn Story.check_against_apply(self, line: Str, device: Str, name: Str, original: Entry) {
+  if original.spells.has_any(@asked) { return }
+  var copied = copy self, typed = copy self
+  _ = copied.play(line)
+  _ = typed.play("apply {device} {name} {original.spells.key_at(0).person} {original.text}")
+  expect copied.runner.simulator.cluster.nodes == typed.runner.simulator.cluster.nodes
+}
+
 fn Story.forget(edit self, device: Str, person: Str) {
   _ = @play("forget {device} {person}")
   @asked.add(@latest[person])
@@ -83,7 +120,7 @@ fn Story.forget(edit self, device: Str, person: Str) {
 fn Story.step(edit self) {
   device = @pick(devices)
   person = @pick(people)
-  match @rng.below(16) {
+  match @rng.below(19) {
     0..=3 => _ = @play("run {@rng.between(1, 3)}")
     4 => _ = @play("offline {device}")
     5 => _ = @play("online {device}")
@@ -92,6 +129,7 @@ fn Story.step(edit self) {
     10..=11 if @latest.has(person) => @forget(device, person)
     12..=13 => @write_from_sources("note", device)
     14..=15 => @write_from_sources("shortlist", device)
+    16..=18 => @reapply(device)
     else => {}
   }
 }
@@ -247,6 +285,7 @@ fn after_forgetting(seed: u64, name: Str, words: Str) -> Cluster {
     offline ben
     forget ana {name}
     run 5
+    reapply ben cv2 cv
     note ben late final#2 'Call {name}'
     online ben
     run 10
