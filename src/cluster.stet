@@ -1,10 +1,10 @@
 // All the devices, and every packet that they've ever sent. It has no say in what happens when, so
 // its claims hold for any delay, loss, replay or crash that a caller can come up with.
 import ./drafts { Draft }
-import ./lineage { has_derived_text, is_true_copy }
+import ./lineage { has_derived_text, is_derived, is_true_copy }
 import ./node { Confirmation, Message, Node, Status }
 import ./origins { Origin, accounts_for, are_in_order, matches_origins, started_clean }
-import ./records { CandidateId, DeviceId, Record, RecordId }
+import ./records { CandidateId, DeviceId, Record, RecordId, Source }
 import ./roster { Roster }
 
 pub data Packet { from: DeviceId, to: DeviceId, roster: Frozen<Roster>, message: Message }
@@ -564,6 +564,13 @@ proof fn quiet_peer_has_caught_up(
   }
 }
 
+spec fn keeps_every_copy(before: Node, after: Node) -> Bool {
+  (every id, record in before.store.records { after.store.records.get(id) == record })
+    and every peer, queue in before.queues {
+      every id, record in queue.records { after.queues[peer].records.get(id) == record }
+    }
+}
+
 pub fn Cluster.write(edit self, device: DeviceId, draft: Draft) -> RecordId {
   // The history gets the record as it was drafted, but for what its author has to forget.
   claim if succeeds {
@@ -577,6 +584,17 @@ pub fn Cluster.write(edit self, device: DeviceId, draft: Draft) -> RecordId {
   }
 
   claim if fails { @history == old @history }
+
+  // No record that was already there is changed, stored or queued, on any device.
+  claim every at, before in old @nodes { keeps_every_copy(before, @nodes[at]) }
+
+  // Copying a letter doesn't let its words escape an erasure, nor put them under anyone else's.
+  claim if succeeds and draft is :copy_of(letter) {
+    every candidate: CandidateId {
+      is_derived(@history, Source { record: result, position: 0 }, candidate)
+        == is_derived(old @history, Source { record: letter, position: 0 }, candidate)
+    }
+  }
 
   spec before = @nodes
   id = @nodes[device].write(draft)

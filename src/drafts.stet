@@ -231,6 +231,12 @@ fn derive_entries(store: Shelf, writings: [Writing]) -> List<Passage> {
   entries
 }
 
+spec fn is_readable_letter(store: Shelf, id: RecordId) -> Bool {
+  store.records.get(id) is some(record)
+    and record.kind == :letter
+    and every passage in record.passages { passage.text is not none }
+}
+
 // The copy keeps the letter's id, even if its candidate has asked to be forgotten and this device
 // has yet to hear or to sweep. Under a fresh id, the words would outlive the erasure.
 fn copy_letter(store: Shelf, id: RecordId) -> Passage {
@@ -261,6 +267,15 @@ pub fn compose(store: Shelf, id: RecordId, draft: Draft) -> Record {
     every passage in result.passages {
       not passage.sources.is_empty() and inherits_only(passage, store)
     }
+  }
+
+  // Any letter that can be read here can be copied, and nothing else can. The copy has its words
+  // and its id, and no sources.
+  claim if draft is :copy_of(letter) { succeeds == is_readable_letter(store, letter) }
+  claim if succeeds and draft is :copy_of(letter) {
+    result.passages is [passage]
+      and store.records[letter].passages is [original]
+      and passage == Passage { ..original, sources: [] }
   }
 
   // Each passage names what was cited for it, and has the words that were written for it.

@@ -303,6 +303,10 @@ pub fn Node.write(edit self, draft: Draft) -> RecordId {
     }
   }
 
+  claim every peer, before in old @queues {
+    every id, record in before.records { @queues[peer].records.get(id) == record }
+  }
+
   claim if fails { identical(self, old self) }
 
   record = drafts.compose(@store, RecordId { author: @id, serial: @next_serial }, draft)
