@@ -46,7 +46,7 @@ is a list of records with commas between, in which `final#2` is the second entry
 | `devices DEVICE...` | Registers the first devices. It comes first. |
 | `apply DEVICE RECORD CANDIDATE TEXT` | Files an application, which is a fresh one if the candidate had asked to be forgotten. |
 | `letter DEVICE RECORD CANDIDATE TEXT` | Files another letter under the candidate's latest application. |
-| `reapply DEVICE RECORD LETTER` | Files a new application for the candidate whose letter that is, with just its words. The device has to hold the letter, unerased. Any request that erases the letter erases the copy too, even one that was made before. |
+| `reapply DEVICE RECORD LETTER` | Files a new application for the candidate whose letter that is, with exactly its words. |
 | `reply DEVICE RECORD SOURCES TEXT` | Writes a reply that quotes its sources. |
 | `note DEVICE RECORD SOURCES TEXT` | Writes a note. |
 | `shortlist DEVICE RECORD SOURCES TEXT...` | Writes a shortlist, with SOURCES and TEXT for each entry. |
@@ -62,6 +62,10 @@ is a list of records with commas between, in which `final#2` is the second entry
 | `run TICKS` | Lets time pass, with those faults. |
 | `settle` | Lets time pass with no new faults, until the devices have done all that they can. |
 | `replay` | Delivers every packet that was ever sent again, in a random order. |
+
+`reapply` needs a letter that has reached the device, and isn't erased there. Any request that
+erases the letter erases the copy too, even one that was made before and that the device hadn't
+heard of. So after asking to be forgotten, a candidate can only start clean with `apply`.
 
 At first only DEVICE and any NEW know of a `join` or a `retire`, and the news travels as markers do.
 A retired device works as before until it hears. Then it's wiped, which counts as confirming every
@@ -91,6 +95,10 @@ is of one id, and someone who applies again after asking has more than one.
 - Every copy of a passage carries the ids of just those candidates that it's derived from. A
   shortlist entry has one.
 - A reply quotes the words that were written for each of its sources, and nothing else.
+- A device copies a letter for `reapply` only if it holds it with its text, and refuses no such
+  letter. The copy has no sources, and is derived from just the candidate that the letter is. It has
+  the letter's words, or none if the device has that candidate's marker.
+- Writing a record, by `reapply` or otherwise, changes none that was already stored or queued.
 - An erasure is complete only if every device, even one that the reporter hasn't heard of, has
   itself confirmed it or been wiped. Once it's complete on a device, it stays so there. A device
   that has confirmed holds no text derived from the candidate, stored or queued, and never does
@@ -124,6 +132,7 @@ anything makes progress. These are only tested:
 - that the command gives each person the right id, and a fresh application a new one (64 random
   bits), so that the old erasure doesn't touch it. Random scripts are compared with a model that
   knows people only by name.
+- that `reapply` leaves the devices just as `apply` would, unless a request covers its letter
 - that a report doesn't call all of a person's erasures complete while an earlier id of theirs is
   still to be erased
 - that an id, a marker and a device after an erasure are the same whatever the person's name and
@@ -133,11 +142,12 @@ anything makes progress. These are only tested:
 - reading scripts, and their mistakes, and the lines that `report`, `roster` and `show` print
 
 It isn't proved that the program never panics. Lookups are checked at run time, and so are the rules
-that a device never reuses a record's id, and that a wiped one doesn't write or set up another. A
-check that fails stops the program.
+that a device never reuses a record's id, that a wiped one doesn't write or set up another, and that
+a letter to be copied has one passage and one id. A check that fails stops the program.
 
 The tests also run 8 devices with 5,000 candidates, which takes about 2 seconds and 145 MB. Each
 sweep reads a whole store, so settling after each of 500 requests there takes about 5 seconds.
+Having them all reapply twice takes about 2 seconds and 120 MB.
 Replacing all 8 laptops, one by one, takes about 6 seconds and 440 MB, since each join sends every
 marker round again, and each device passes a retired one's records to every other.
 Nothing is saved between runs. NOTES.md has the open question and the smaller rules.

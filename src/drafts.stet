@@ -231,7 +231,7 @@ fn derive_entries(store: Shelf, writings: [Writing]) -> List<Passage> {
   entries
 }
 
-spec fn is_readable_letter(store: Shelf, id: RecordId) -> Bool {
+pub spec fn is_readable_letter(store: Shelf, id: RecordId) -> Bool {
   store.records.get(id) is some(record)
     and record.kind == :letter
     and every passage in record.passages { passage.text is not none }

@@ -307,6 +307,7 @@ pub fn Node.write(edit self, draft: Draft) -> RecordId {
     every id, record in before.records { @queues[peer].records.get(id) == record }
   }
 
+  claim if draft is :copy_of(letter) { succeeds == drafts.is_readable_letter(old @store, letter) }
   claim if fails { identical(self, old self) }
 
   record = drafts.compose(@store, RecordId { author: @id, serial: @next_serial }, draft)
