@@ -86,44 +86,53 @@ the devices, and has the claims about them all, and src/lineage.stet says what t
 
 ## What's proved, and what's only tested
 These are proved for any number of devices, and any order of delays, losses, replays, crashes,
-joins and retirements.
-A passage is "derived from a candidate" if its sources lead back, in any number of steps, to a
-letter that was filed under their id. Words about them in any other passage don't count. An erasure
-is of one id, and someone who applies again after asking has more than one.
+joins and retirements. They assume that devices are honest, and that a crash never tears a write.
+
+A passage is a letter, a reply, a note or one entry of a shortlist. It's "derived from a candidate"
+if it's a letter that was filed under their id, or its sources lead back to one in any number of
+steps. Words about them in any other passage don't count, and aren't erased. An erasure is of one
+id, so someone who applies again after asking has a new id, which needs an erasure of its own.
+
+Erasing:
+- An erasure is complete only if every device, even one that the reporter hasn't heard of, has
+  itself confirmed it or been wiped. Once it's complete on a device, it stays so there.
+- A device that has confirmed holds no text derived from the candidate, stored or queued, and never
+  does again. A packet that was sent earlier may still have some, which is scrubbed on arrival.
+- A device that has the marker stores, queues and sends no more text derived from the candidate. A
+  device that it sets up gets each of its records, with none of that text, and counts as confirmed.
+- Every copy of a passage keeps its place. It keeps its text too, unless it's derived from someone
+  who asked. Text that's erased from a stored or queued copy doesn't return to it.
+- No device has a marker for someone who didn't ask. A marker holds only a candidate's id and
+  devices' ids.
+- A report waits for just the devices on its roster that it doesn't know to have confirmed or been
+  wiped. It says "closed" just when some are left, and all of them are retired. They may still hold
+  the text, and so may any device that they set up.
+- Under a marker, a report lists just that device's erased passages that are derived from that id.
+
+Writing:
 - A passage names as its sources all that was cited for it, and nothing else. Citing a whole
   shortlist leaves out the entries that are already erased on that device, unless they all are.
 - Every copy of a passage carries the ids of just those candidates that it's derived from. A
   shortlist entry has one.
 - A reply quotes the words that were written for each of its sources, and nothing else.
-- A device copies a letter for `reapply` only if it holds it with its text, and refuses no such
-  letter. The copy has no sources, and is derived from just the candidate that the letter is. It has
-  the letter's words, or none if the device has that candidate's marker.
+- A device can `reapply` with any letter that it can still read, and with nothing else. The copy has
+  no sources, and belongs to the same candidate. It has the letter's words, or is stored as erased
+  if the device has that candidate's marker.
 - Writing a record, by `reapply` or otherwise, changes none that was already stored or queued.
-- An erasure is complete only if every device, even one that the reporter hasn't heard of, has
-  itself confirmed it or been wiped. Once it's complete on a device, it stays so there. A device
-  that has confirmed holds no text derived from the candidate, stored or queued, and never does
-  again.
-- The devices that are given as outstanding are just those on the roster whose confirmation or wipe
-  isn't known there. An erasure is closed just when there are some, and they're all retired.
-- A device that has the marker stores, queues and sends no more text derived from the candidate. A
-  device that it sets up gets each of its records, with none of that text, and counts as confirmed.
-- Only a device that another has retired is wiped, and it never again holds a record, stored or
-  queued. A device that has heard of a retirement queues and sends no records for that device.
-- Every copy of a passage, stored, queued or sent, keeps its place, and the text that it was written
-  with unless it's derived from someone who asked. No device has a marker for someone who didn't.
-  Text that's erased from a stored or queued copy doesn't return to it. Only a wipe takes a record
-  out of a store.
-- If `settle` ends, and every device that a roster shows in service can be reached, then those have
-  the same markers and a copy of the same records, and none is waiting for another. If every device
-  can be reached, then each knows that every erasure is complete, and each that isn't wiped has
-  every record whose author isn't.
-- Only a new marker, confirmation or device gives a device a marker to send. A crash doesn't.
-- A marker has no field but a candidate's id and devices' ids.
-- The passages that a report finds for a marker are just those in that device's store that have no
-  text and carry that id.
 
-The proofs begin with ids and drafts, and end before anything is printed. They don't show that
-anything makes progress. These are only tested:
+Sharing and retiring:
+- Only a wipe takes a record out of a store, and only a device that another has retired is wiped.
+  It never holds a record again, stored or queued.
+- A device queues and sends no records to one that it knows is retired.
+- If `settle` ends and every device can be reached, each knows that every erasure is complete. Each
+  that isn't wiped has every record, except that those written on a wiped device may be lost.
+- If `settle` ends and the devices that a roster shows in service can all be reached, those have the
+  same markers and a copy of the same records, and none is waiting for another.
+- Once a device has stopped sending a marker to another, only a new confirmation makes it start
+  again. A crash doesn't.
+
+The proofs begin once the script's names have been turned into ids, and end before anything is
+printed. They don't show that anything makes progress. These are only tested:
 - that `settle` ends, that devices do send and sweep, and that a fair draft is accepted. Random
   faulty histories are compared with a model that follows sources back to the letters.
 - that the devices in service end up with the same text in their copies, that a new device has its
