@@ -67,3 +67,83 @@ each begins `devices o b c`.
    `note n from cv,cv2: [erased]`, beside the readable cv2.
 9. **"Complete" doesn't cover the network.** A delayed packet can still hold her words. It's
    scrubbed when it arrives.
+
+## 2027-01-07, a second look, at f20a305
+I found one wrong answer, which needs a lost packet and a lost laptop, and two more bugs of cost.
+
+### What I tried
+- The promises that older scripts print what they did, by building the program as it was before
+  `join` (fb79fc6) and before `reapply` (fb3caca). 4,000 random faulty scripts all printed the same.
+- In 2,200 of those, up to 10 devices set up and retired others, under long delays and heavy loss.
+  `settle` always ended, a retirement that a device in service knew of reached the retired one if
+  it could, and the devices in service had the same text and reports.
+- Requests of which just a part leaves a laptop that's then lost, each under 400 seeds.
+- A script behind a link, a looping link or a pipe, one replaced while it runs, and one fed a line
+  at a time. Names that are also commands, and Persian, Hebrew and emoji. A direction mark is shown
+  as U+FFFD, as a control character is.
+- Long lives: many replacements, retiring a busy laptop, 50,000 `settle`s, a million faulty ticks,
+  and notes on a shortlist of 5,000.
+
+### Bug 1: a request is lost although its empty slot left the retired laptop
+TICKET.md and NOTES.md both say that such a request survives. If the slot draws on two ids, only one
+of them does. In these scripts, `;` is a line break. With `--seed 2`:
+
+    devices o b; apply o cv ada A; apply o cv2 bob B; settle; note b n cv,cv2 N
+    forget b ada; forget b bob; faults loss 50; run 3
+    offline b; retire o b; settle; report o; show o
+
+The slot of `n` reaches o, and b's own report lists it under both Ada and Bob. So o should know of 2
+erasures, and erase cv2. It knows only of Ada's, and keeps `letter cv2: "B"` for good. That happens
+with 87 of the 175 seeds up to 400 in which the slot arrives. Without `forget b ada`, Bob's request
+survives in all 194.
+
+It's also lost when it was Bob's request alone that erased the note. With `--seed 16`, b has only
+his marker, yet o ends with only Ada's, and with his letter:
+
+    devices o b c; apply o cv ada A; apply o cv2 bob B; settle
+    offline o; note c m cv M; forget c ada; faults loss 50; run 3; offline c; settle
+    note b n cv,cv2 N; forget b bob; online o; run 3; report b
+    offline b; retire o b; retire o c; settle; report o; show o
+
+And half of one person's request can survive, so that the report misleads. With `--seed 5`:
+
+    devices o b c; apply o cv ada Old; settle; offline c; forget c ada; retire o c
+    apply o cv2 ada New; settle; note b n cv,cv2 N; forget b ada; faults loss 50; run 3
+    offline b; retire o b; settle; report o; show o
+
+The request on b covers both her letters, so both should go. o's report has one erasure,
+`(ada): closed, but not confirmed by b (retired), c (retired)`, while o itself still holds
+`letter cv2: "New"`.
+
+### Bug 2: replacing laptops takes minutes and over 13 GB, in a firm of three
+This is like the first review's bug, but stating a largest firm wouldn't cover it, since no more
+than four laptops are ever in service. Nor does rule 9 fix its packet counts.
+
+    awk 'BEGIN {
+      print "devices d0 d1 d2"
+      for (i = 0; i < 500; i++) printf "apply d0 cv%d p%d words\nforget d0 p%d\n", i, i, i
+      for (d = 2; d < 52; d++) printf "settle\njoin d%d d%d\nretire d%d d%d\n", d, d + 1, d, d - 2
+      print "settle\nreport d52"
+    }' | tmp/main
+
+It should report 500 complete erasures in seconds, since they were all complete before the first
+`join`. I stopped it at 107 s and 13.7 GB, with nothing printed. Ten replacements take 1 s and
+0.1 GB, and 30 take about 22 s and 2.9 GB.
+
+One `retire` can be costly too, with no erasures at all. With 60 devices, 5,000 one-word letters
+filed on d0 and settled take 0.7 s and 0.3 GB. Adding `retire d1 d0; settle` makes that 33 s and
+10 GB, though every device already has every letter.
+
+### Bug 3: requests that come one at a time take 100 s in a large store
+README.md names this cost, but gives only a figure of 5 seconds.
+
+    awk 'BEGIN {
+      print "devices d0 d1 d2 d3 d4 d5 d6 d7"
+      for (i = 0; i < 40000; i++) printf "apply d%d cv%d p%d words\n", i % 8, i, i
+      print "settle"
+      for (i = 0; i < 5000; i++) printf "forget d0 p%d\nsettle\n", i
+      print "report d0"
+    }' | tmp/main
+
+Each request erases one letter, so this should take seconds. It reports 5,000 complete erasures,
+rightly, after 102 s. With one `settle` after all the requests, it takes 2 s.
