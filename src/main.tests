@@ -5,9 +5,10 @@ fn with_tool(scene: fn()) {
   scenarios.run(main, autostart: false, files: [("story", "devices a\nshow a\n")], scene)
 }
 
-fn expect_output(script: Str, expected: Str) {
+fn expect_output(script: Str, expected: Str, seed: Int? = none) {
+  args = if seed is some(number) { "--seed {number}" } else { "" }
   with_tool(() => {
-    expect run_command("", input: script) == CommandResult { stdout: "{expected}\n" }
+    expect run_command(args, input: script) == CommandResult { stdout: "{expected}\n" }
   })
 }
 
@@ -939,6 +940,134 @@ test "a request survives if just an erased record left the lost laptop" with sce
       `    erased letter cv`,
     ]
   })
+}
+
+test "one empty slot keeps two people's requests alive" with scenarios {
+  script = """
+    devices office ben
+    apply office cv ada A
+    apply office cv2 bob B
+    settle
+    note ben n cv,cv2 N
+    forget ben ada
+    forget ben bob
+    faults loss 50
+    run 3
+    offline ben
+    retire office ben
+    settle
+    show office
+    """
+
+  // With this seed, the note's empty slot is all that leaves Ben's laptop.
+  expected = """
+    ran 3 ticks: 3 packets sent, 1 lost, 0 replayed, 0 crashes
+    office holds 3 records
+      letter cv: [erased]
+      letter cv2: [erased]
+      note n from cv,cv2: [erased]
+    """
+
+  expect_output(script, expected, seed: 2)
+}
+
+test "an empty slot stands for a person's old id and their fresh one" with scenarios {
+  script = """
+    devices office ben cleo
+    apply office cv ada Old
+    settle
+    offline cleo
+    forget cleo ada
+    apply office cv2 ada New
+    settle
+    note ben n cv,cv2 N
+    forget ben ada
+    faults loss 50
+    run 3
+    offline ben
+    retire office ben
+    retire office cleo
+    settle
+    show office
+    """
+
+  // With this seed, the note's empty slot is all that leaves Ben's laptop.
+  expected = """
+    ran 3 ticks: 3 packets sent, 1 lost, 0 replayed, 0 crashes
+    office holds 3 records
+      letter cv: [erased]
+      letter cv2: [erased]
+      note n from cv,cv2: [erased]
+    """
+
+  expect_output(script, expected, seed: 1)
+}
+
+test "an empty slot stands for its own request, beside one from another slot" with scenarios {
+  script = """
+    devices office ben cleo
+    apply office cv ada A
+    apply office cv2 bob B
+    settle
+    offline office
+    note cleo m cv M
+    forget cleo ada
+    faults loss 50
+    run 3
+    offline cleo
+    settle
+    note ben n cv,cv2 N
+    forget ben bob
+    online office
+    run 3
+    offline ben
+    retire office ben
+    retire office cleo
+    settle
+    show office
+    """
+
+  // With this seed, each laptop gets just one empty slot out before it's lost.
+  expected = """
+    ran 3 ticks: 3 packets sent, 1 lost, 0 replayed, 0 crashes
+    ran 3 ticks: 3 packets sent, 2 lost, 0 replayed, 0 crashes
+    office holds 3 records
+      letter cv: [erased]
+      letter cv2: [erased]
+      note n from cv,cv2: [erased]
+    """
+
+  expect_output(script, expected, seed: 16)
+}
+
+test "an empty slot doesn't stand for someone who didn't ask" with scenarios {
+  script = """
+    devices office ben
+    apply office cv ada A
+    apply office cv2 bob B
+    settle
+    note ben n cv,cv2 N
+    forget ben bob
+    faults loss 50
+    run 4
+    offline ben
+    report office
+    retire office ben
+    settle
+    show office
+    """
+
+  // With this seed, the note's empty slot is all that leaves Ben's laptop.
+  expected = """
+    ran 4 ticks: 3 packets sent, 1 lost, 0 replayed, 0 crashes
+    office knows of 0 erasures
+    office holds 3 records
+      letter cv: "A"
+      letter cv2: [erased]
+      note n from cv,cv2: [erased]
+    """
+
+  expect_output(script, expected, seed: 4)
 }
 
 test "a reapplication travels as a letter with no sources" with scenarios {
