@@ -719,6 +719,10 @@ pub fn Cluster.send(edit self, from: DeviceId, to: DeviceId) -> List<PacketId> {
       }
   }
 
+  claim every id in result {
+    id < @packets.size and @nodes[from].names_its_requests(@packets.key_at(id).message)
+  }
+
   messages = @nodes[from].messages_for(to)
   prove every message in messages {
     if message is :record(record, _) {
@@ -739,10 +743,19 @@ pub fn Cluster.send(edit self, from: DeviceId, to: DeviceId) -> List<PacketId> {
 // Hands any packet that was ever sent to its device, and returns the answer that this sends, if
 // any.
 pub fn Cluster.deliver(edit self, id: PacketId) -> PacketId? {
+  // A request that reaches a device is on its disk from then on, unless that device is wiped.
+  claim has_taken_in(@nodes, (old @packets).key_at(id))
+
   // A device hears the roster before it handles the message, and every claim holds in between.
   @deliver_roster(id)
   message = try @deliver_message(id)
   @answer(id, message)
+}
+
+spec fn has_taken_in(nodes: [Node], packet: Packet) -> Bool {
+  nodes.get(packet.to) is some(node) and every candidate: CandidateId {
+    if packet.message.tells_of(candidate) { node.is_wiped() or node.overheard.has(candidate) }
+  }
 }
 
 fn Cluster.deliver_roster(edit self, id: PacketId) {
@@ -796,7 +809,7 @@ spec fn has_heard(nodes: [Node], packet: Packet) -> Bool {
 fn Cluster.deliver_message(edit self, id: PacketId) -> Message? {
   proved require id < @packets.size and has_heard(@nodes, @packets.key_at(id))
 
-  claim identical(@packets, old @packets)
+  claim identical(@packets, old @packets) and has_taken_in(@nodes, @packets.key_at(id))
   claim if result is some(answer) { is_fit_answer(@nodes, @packets.key_at(id).to, answer) }
 
   packet = @packets.key_at(id)

@@ -1,3 +1,4 @@
+import random
 import ./drafts { Citation, Writing }
 import ./records { Body }
 
@@ -133,4 +134,51 @@ test "a wiped device is a go-between for markers, but takes and is sent no recor
   cluster.sync([0, 1])
   expect cluster.status(0, ada) == :complete
   expect cluster.nodes[1].store.records.is_empty() and cluster.send(2, 1).is_empty()
+}
+
+// Delivers some of the records that one device has for another, and no markers. Returns those.
+fn Cluster.leak(edit self, from: DeviceId, to: DeviceId, edit rng: random.Rng) -> List<Record> {
+  @send(from, to).filter_map(id => {
+    :record(record, _) = copy @packets.key_at(id).message else return none
+    if rng.chance(0.5) { return none }
+    _ = @deliver(id)
+    record
+  })
+}
+
+test "the requests that survive lost laptops are those that their slots stood for" (seed: u64) {
+  var cluster = Cluster(3), rng = random.stream(seed, 0)
+  people = List.filled_by(5, number => CandidateId(u64(number)))
+  letters = people.map(person => cluster.write(0, :letter(person, "Dear firm")))
+  cluster.sync([0, 1, 2])
+
+  // Device 2 leaks to device 1, which leaks to device 0. This is what each should have heard of.
+  var heard = List.filled(3, Set<CandidateId>())
+  for from in [2, 1] {
+    var subjects = Map<RecordId, List<CandidateId>>()
+    for _ in 0..3 {
+      cited = List.filled_by(rng.between(1, 4), _ => rng.below(people.size))
+      citations = cited.map(at => Citation { record: letters[at] })
+      note = cluster.write(from, :note(Writing { citations, text: "Hire one" }))
+      subjects[note] = cited.map(at => people[at])
+    }
+
+    for person in people.filter(_ => rng.chance(0.3)) {
+      cluster.forget(from, person)
+      heard[from].add(person)
+    }
+
+    for record in cluster.leak(from, from - 1, edit rng) {
+      if record.passages[0].text is not none { continue }
+      stood_for = subjects[record.id].filter(person => heard[from].has(person))
+      heard[from - 1].extend(stood_for)
+    }
+  }
+
+  for lost in [1, 2] { cluster.retire(0, lost) }
+  cluster.sync([0])
+  for at, letter in letters {
+    is_erased = cluster.nodes[0].store.records[letter].passages[0].text is none
+    expect is_erased == heard[0].has(people[at])
+  }
 }

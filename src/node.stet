@@ -82,6 +82,12 @@ pub type Node {
 
   claim every confirmation in @confirmations { @forgotten.has(confirmation.candidate) }
   claim every candidate in @forgotten { @overheard.has(candidate) }
+
+  // Once a device knows of any retirement, it has a marker for each request that it has heard of.
+  claim if @roster.has_retirements() {
+    every candidate in @overheard { @forgotten.has(candidate) }
+  }
+
   claim every candidate in @awaiting_store_sweep { @forgotten.has(candidate) }
   claim every candidate in @awaiting_queue_sweep {
     @forgotten.has(candidate) and not @store.reveals(candidate)
@@ -498,6 +504,10 @@ pub fn Node.messages_for(self, peer: DeviceId) -> List<Message> {
     if message is :marker(marker) { not @has_told(peer, marker.candidate) }
   }
 
+  // An empty slot stands for each request that its sender has heard of against an id that it draws
+  // on, and for no other.
+  claim every message in result { @names_its_requests(message) }
+
   // A retired device is sent no records.
   claim every message in result {
     if message is :record(_, _) { @roster.standing_of(peer) == :in_service }
@@ -529,6 +539,15 @@ fn Node.message_with(self, take record: Record) -> Message {
   :record(record, erased_for)
 }
 
+pub spec fn Node.names_its_requests(self, message: Message) -> Bool {
+  if message is :record(record, erased_for) {
+    every candidate: CandidateId {
+      erased_for.has(candidate)
+        == (@overheard.has(candidate) and record.has_empty_slot_of(candidate))
+    }
+  }
+}
+
 // Whether every marker and confirmation in the message is on this device's disk.
 pub spec fn Node.stands_behind(self, message: Message) -> Bool {
   has_marker = every candidate: CandidateId {
@@ -556,6 +575,11 @@ pub fn Node.receive(edit self, sender: DeviceId, message: Message) -> Message? {
 
   claim every candidate in @overheard {
     (old @overheard).has(candidate) or message.tells_of(candidate)
+  }
+
+  // Only a wiped device can miss a request, even one that comes with a record that it already has.
+  claim @is_wiped() or every candidate: CandidateId {
+    if message.tells_of(candidate) { @overheard.has(candidate) }
   }
 
   // A late record loses the text that's derived from a forgotten candidate, and no other.
@@ -663,9 +687,19 @@ fn Node.overhear(edit self, candidates: [CandidateId]) {
     (old @overheard).has(candidate) or candidates.has(candidate)
   }
 
+  claim every candidate in candidates { @overheard.has(candidate) }
+
   for candidate in candidates {
     if @roster.has_retirements() { @forget(candidate) } else { @overheard.add(candidate) }
   }
+}
+
+fn Node.forget_overheard(edit self) {
+  claim every candidate in @overheard {
+    (old @overheard).has(candidate) and @forgotten.has(candidate)
+  }
+
+  for candidate in @overheard.keys() { @forget(candidate) }
 }
 
 // Markers and confirmations are passed on, so they get through even if their first sender is gone.
@@ -871,6 +905,7 @@ fn Node.adopt(edit self, take roster: Roster) {
   claim @is_wiped() or identical(@store, old @store)
   claim every candidate in @overheard { (old @overheard).has(candidate) }
 
+  if roster.has_retirements() { @forget_overheard() }
   before = replace(edit @roster, Frozen.of(roster))
   size = @roster.id_limit()
   @queues.grow_to(size, Shelf())
@@ -883,8 +918,6 @@ fn Node.adopt(edit self, take roster: Roster) {
   } else {
     requeue(edit @queues, @id, @store, @forgotten, @roster, before)
   }
-
-  @overhear(@overheard.keys())
 }
 
 // Drops the queues for retired devices, and queues each record that the new roster makes owed.

@@ -36,6 +36,11 @@ pub spec fn Record.reveals(self, candidate: CandidateId) -> Bool {
   }
 }
 
+// Whether there's an empty slot here that draws on the candidate.
+pub spec fn Record.has_empty_slot_of(self, candidate: CandidateId) -> Bool {
+  any passage in @passages { passage.text is none and passage.candidates.has(candidate) }
+}
+
 // Whether this is `original` with the text that's derived from `forgotten` gone, and all else kept.
 pub spec fn Record.is_scrubbed_from(self, original: Record, forgotten: Set<CandidateId>) -> Bool {
   @id == original.id

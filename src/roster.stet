@@ -47,7 +47,11 @@ pub fn Roster.standing_of(self, device: DeviceId) -> Standing {
   if device < @standings.size { @standings[device] } else { :in_service }
 }
 
-pub fn Roster.has_retirements(self) -> Bool { not @standings.is_empty() }
+pub fn Roster.has_retirements(self) -> Bool {
+  claim result or every device: DeviceId { @standing_of(device) == :in_service }
+
+  not @standings.is_empty()
+}
 
 // Returns the devices in the order in which they were registered.
 pub fn Roster.devices(self) -> List<DeviceId> {
