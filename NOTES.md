@@ -30,6 +30,8 @@
 10. If, after `settle`, every device that a roster shows in service can be reached, they all have
     the same records and markers, and none is waiting for another.
 11. `reapply` changes no record that was already there.
+12. If an empty slot reaches a device that stays in service, every request that it stands for
+    survives.
 
 ## Other rules
 - A candidate is given a random id on applying, and quotes it in each letter and in the request to
@@ -52,9 +54,9 @@
 - What `reapply` files is derived from the same candidate as its letter, though it names no source.
   It's never a fresh application, so it doesn't change the id that a later `letter` goes under.
 - The LETTER of `reapply` is a record's plain name, so `cv#1` and `cv,cv2` name no record.
-- A request survives if only an empty slot of it left a retired device: an erased record says whose
-  request erased it, and a device that knows of any retirement takes that as the marker. A request
-  that left no trace at all is lost with the laptop, and has to be made again.
+- An empty slot stands for every request that its sender had heard of, by a marker or another slot,
+  against any id that it draws on. A device takes those as markers once it knows of any retirement.
+  A request that left no trace at all is lost with the laptop, and has to be made again.
 - A device can only cite records that have reached it.
 - What's written from an erased source is stored as already erased, with no error. Only `reapply`
   refuses one.

@@ -61,8 +61,7 @@ pub type Node {
   pub readonly next_serial: Size = 0,
   // These are kept for good, since an old packet can turn up at any time.
   pub readonly forgotten: Set<CandidateId> = Set(),
-  // The requests that it knows of, oldest first, by their markers or by the records that they
-  // erased.
+  // The requests that it knows of, by their markers or by the empty slots that stand for them.
   pub readonly overheard: Set<CandidateId> = Set(),
   pub readonly confirmations: Set<Confirmation> = Set(),
   // For each device on the roster, the erasures about which it may know less than this one does.
@@ -523,17 +522,12 @@ pub fn Node.messages_for(self, peer: DeviceId) -> List<Message> {
   news + @queues[peer].records.map((_, record) => @message_with(record.scrubbed(@forgotten)))
 }
 
-// Each erased passage is put down to the oldest request that explains it, so that a record that's
-// sent again unchanged is the same packet.
+// The record may be all that gets out, so it names every request that its empty slots stand for.
 fn Node.message_with(self, take record: Record) -> Message {
-  claim result is :record(sent, erased_for)
-    and sent == record
-    and every candidate in erased_for { @overheard.has(candidate) }
+  claim result is :record(sent, _) and sent == record and @names_its_requests(result)
 
-  erased_for = record.passages.filter_map(passage => {
-    if passage.text is not none { return none }
-    oldest = try passage.candidates.filter_map(candidate => @overheard.position(candidate)).min()
-    @overheard.key_at(oldest)
+  erased_for = record.passages.flat_map(passage => {
+    passage.candidates.filter(candidate => passage.text is none and @overheard.has(candidate))
   })
 
   :record(record, erased_for)

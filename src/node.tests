@@ -137,7 +137,7 @@ test "a device doesn't take another's word that it has confirmed" {
   expect node.status(ada) == :waiting_for([0])
 }
 
-test "an erased note is the same packet, however many of its candidates ask later" {
+test "an erased note is the same packet until another of its candidates asks" {
   bob = CandidateId(2)
   var node = Node(0, 2)
   citations = [ada, bob].map(candidate => Citation { record: node.write(:letter(candidate, "Hi")) })
@@ -146,6 +146,9 @@ test "an erased note is the same packet, however many of its candidates ask late
   sent = node.messages_for(1).last()
   expect sent is some(:record(_, erased_for)) and erased_for == [bob]
 
-  node.forget(ada)
+  node.forget(CandidateId(3))
   expect node.messages_for(1).last() == sent
+
+  node.forget(ada)
+  expect node.messages_for(1).last() is some(:record(_, requests)) and requests == [ada, bob]
 }
