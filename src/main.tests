@@ -1248,22 +1248,50 @@ test "a copy that's made before the marker arrives is erased with its letter" wi
     """)
 }
 
-test "a copy that's made between the marker and the sweep never has text" with scenarios {
-  script = """
+test "a letter can't be used to reapply between the marker and the sweep" with scenarios {
+  input = """
     devices office ben
-    apply office cv ada Secret
+    apply office cv ada "I write compilers"
     settle
     forget office ada
     reapply office cv2 cv
     show office
     """
 
+  with_tool(() => {
+    expect run_command("", input: input) == CommandResult {
+      exit_code: 1,
+      stderr: "forget: line 5: 'cv' has been erased, so there are no words to use\n",
+    }
+  })
+}
+
+test "a marker stops only its own letters from being used, on a device that has it" with scenarios {
+  script = """
+    devices office ben
+    apply office cv ada Old
+    apply office bob-cv bob B
+    settle
+    offline ben
+    forget office ada
+    reapply office bob-cv2 bob-cv
+    apply office fresh ada New
+    reapply office fresh2 fresh
+    settle
+    reapply ben cv2 cv
+    online ben
+    settle
+    show office
+    """
+
   expect_output(script, """
-    office holds 2 records
-      letter cv: "Secret"
+    office holds 6 records
+      letter cv: [erased]
+      letter bob-cv: "B"
+      letter bob-cv2: "B"
+      letter fresh: "New"
+      letter fresh2: "New"
       letter cv2: [erased]
-      queued for ben:
-        letter cv2: [erased]
     """)
 }
 
