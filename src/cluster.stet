@@ -588,6 +588,11 @@ pub fn Cluster.write(edit self, device: DeviceId, draft: Draft) -> RecordId {
   // No record that was already there is changed, stored or queued, on any device.
   claim every at, before in old @nodes { keeps_every_copy(before, @nodes[at]) }
 
+  // Nobody is left thinking that they've applied with a copy that has no words.
+  claim if succeeds and draft is :copy_of(_) {
+    @nodes[device].store.records[result].passages is [passage] and passage.text is not none
+  }
+
   // Copying a letter doesn't let its words escape an erasure, nor put them under anyone else's.
   claim if succeeds and draft is :copy_of(letter) {
     every candidate: CandidateId {

@@ -92,7 +92,7 @@ fn History.write_letter(edit self, device: DeviceId, candidate: CandidateId) {
   @write(device, :letter(candidate, text), [written])
 }
 
-// Copies one of the letters that can be read on the device, if there is one.
+// Tries to copy one of the letters that can be read on the device, if there is one.
 fn History.copy_letter(edit self, device: DeviceId) {
   letters = @simulator.cluster.nodes[device].store.records.filter_map((id, record) => {
     if record.kind == :letter and record.passages[0].text is not none { id } else { none }
@@ -100,7 +100,11 @@ fn History.copy_letter(edit self, device: DeviceId) {
 
   if letters.is_empty() { return }
   letter = letters[@rng.below(letters.size)]
-  @write(device, :copy_of(letter), @written[letter])
+  if @origins(@written[letter][0]).has_any(@simulator.cluster.nodes[device].forgotten) {
+    expect @simulator.write(device, :copy_of(letter)) fails drafts.Refusal.erased_letter(_)
+  } else {
+    @write(device, :copy_of(letter), @written[letter])
+  }
 }
 
 fn History.write_shortlist(edit self, device: DeviceId) {

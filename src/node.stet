@@ -312,7 +312,13 @@ pub fn Node.write(edit self, draft: Draft) -> RecordId {
     every id, record in before.records { @queues[peer].records.get(id) == record }
   }
 
-  claim if draft is :copy_of(letter) { succeeds == drafts.is_readable_letter(old @store, letter) }
+  // Any letter can be copied until it's erased or the device has its marker.
+  claim if draft is :copy_of(letter) {
+    succeeds
+      == (drafts.is_readable_letter(old @store, letter)
+        and every candidate in @forgotten { not (old @store).records[letter].reveals(candidate) })
+  }
+
   claim if fails { identical(self, old self) }
 
   record = drafts.compose(@store, RecordId { author: @id, serial: @next_serial }, draft)

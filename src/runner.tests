@@ -86,16 +86,24 @@ fn Story.reapply(edit self, device: Str) {
   before = @play("show {device}")
   if not original.heading.starts_with("letter") {
     expect @play(line) fails Mistake { message: "'{letter}' isn't a letter" }
-  } else if before.has("  letter {letter}: [erased]") {
+  } else if before.has("  letter {letter}: [erased]") or @has_marker(device, original) {
     message = "'{letter}' has been erased, so there are no words to use"
     expect @play(line) fails Mistake { message: message }
   } else {
     @check_against_apply(line, device, name, original)
     expect @play(line).is_empty()
+    expect @play("show {device}").has("  letter {name}: \"{original.text}\"")
     @entries[name] = Entry { ..original, heading: "letter {name}" }
   }
 
   expect other_copies(@play("show {device}"), name) == other_copies(before, name)
+}
+
+// A person is given one id for each spell, in order.
+fn Story.has_marker(self, device: Str, letter: Entry) -> Bool {
+  spell = letter.spells.key_at(0)
+  node = @runner.simulator.cluster.nodes[@runner.names.device(device)]
+  node.forgotten.has(@runner.names.ids_of(spell.person)[spell.number])
 }
 
 // The lines of `show` for the stored and queued copies of all but one letter.
