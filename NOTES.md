@@ -1,13 +1,7 @@
 # Notes
 
 ## Open questions about the spec
-- **What should `reapply` do if the candidate has asked to be forgotten, but that device can still
-  read the letter?** It may be offline, or not have swept yet. The ticket says "as if those words
-  had been typed into `apply`", which would give them a fresh id, so they'd outlive the erasure on
-  every device, against rules 2, 3 and 6. Those rules win: the copy is under the letter's own id,
-  and is erased with it, even if the candidate has applied afresh since. There's no mistake, and a
-  device that has the marker stores it as already erased. So someone who has asked and wants another
-  job has to send their words again, for `apply`.
+None.
 
 ## Rules that must always hold
 1. An erasure is reported complete only when every device has confirmed it or been wiped, even one
@@ -29,7 +23,7 @@
    down to its packet counts and the faults that a seed gives.
 10. If, after `settle`, every device that a roster shows in service can be reached, they all have
     the same records and markers, and none is waiting for another.
-11. `reapply` changes no record that was already there.
+11. `reapply` changes no record that was already there, and never files one that's already erased.
 12. If an empty slot reaches a device that stays in service, every request that it stands for
     survives.
 

@@ -63,9 +63,10 @@ is a list of records with commas between, in which `final#2` is the second entry
 | `settle` | Lets time pass with no new faults, until the devices have done all that they can. |
 | `replay` | Delivers every packet that was ever sent again, in a random order. |
 
-`reapply` needs a letter that has reached the device, and isn't erased there. Any request that
-erases the letter erases the copy too, even one that was made before and that the device hadn't
-heard of. So after asking to be forgotten, a candidate can only start clean with `apply`.
+`reapply` needs a letter that has reached the device, and isn't erased there. It counts as erased as
+soon as the device has its marker, swept yet or not. Any request that erases the letter erases the
+copy too, even one that was made before and whose marker hadn't reached the device. So after asking
+to be forgotten, a candidate can only start clean with `apply`.
 
 At first only DEVICE and any NEW know of a `join` or a `retire`, and the news travels as markers do.
 A retired device works as before until it hears. Then it's wiped, which counts as confirming every
@@ -115,9 +116,9 @@ Writing:
 - Every copy of a passage carries the ids of just those candidates that it's derived from. A
   shortlist entry has one.
 - A reply quotes the words that were written for each of its sources, and nothing else.
-- A device can `reapply` with any letter that it can still read, and with nothing else. The copy has
-  no sources, and belongs to the same candidate. It has the letter's words, or is stored as erased
-  if the device has that candidate's marker.
+- A device can `reapply` with any letter that it can still read and has no marker for, and with
+  nothing else. The copy has the letter's words and no sources, and belongs to the same candidate.
+  It's never filed as already erased.
 - Writing a record, by `reapply` or otherwise, changes none that was already stored or queued.
 
 Sharing and retiring:

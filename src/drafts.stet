@@ -238,7 +238,7 @@ pub spec fn is_readable_letter(store: Shelf, id: RecordId) -> Bool {
 }
 
 // The copy keeps the letter's id, even if its candidate has asked to be forgotten and this device
-// has yet to hear or to sweep. Under a fresh id, the words would outlive the erasure.
+// has yet to hear. Under a fresh id, the words would outlive the erasure.
 fn copy_letter(store: Shelf, id: RecordId) -> Passage {
   letter = store.records.get(id) else fail Refusal.missing_source(Citation { record: id })
   if letter.kind != :letter { fail Refusal.not_a_letter(id) }

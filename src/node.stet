@@ -1,6 +1,6 @@
 // The rules that each device follows. Every method is one atomic write to the device's disk, and a
 // message that it returns is sent only after that write.
-import ./drafts { Draft }
+import ./drafts { Draft, Refusal }
 import ./records { CandidateId, DeviceId, Record, RecordId }
 import ./roster { Roster }
 import ./shelf { Shelf }
@@ -322,6 +322,12 @@ pub fn Node.write(edit self, draft: Draft) -> RecordId {
   claim if fails { identical(self, old self) }
 
   record = drafts.compose(@store, RecordId { author: @id, serial: @next_serial }, draft)
+
+  // The sweep may not have reached the letter yet.
+  if draft is :copy_of(letter) and record.passages[0].draws_on(@forgotten) {
+    fail Refusal.erased_letter(letter)
+  }
+
   if @store.records.has(record.id) { panic("a device never reuses a serial number") }
   @next_serial += 1
   @store.add(record, @forgotten)

@@ -25,6 +25,10 @@ pub data Passage {
   text: Body?,  // None once it's erased.
 }
 
+pub fn Passage.draws_on(self, candidates: Set<CandidateId>) -> Bool {
+  @candidates.any(candidate => candidates.has(candidate))
+}
+
 pub type Kind = letter | reply | note | shortlist
 
 pub data Record { id: RecordId, kind: Kind, passages: List<Passage> }
@@ -109,7 +113,7 @@ pub fn Record.scrub(edit self, forgotten: Set<CandidateId>) {
   claim @is_scrubbed_from(old self, forgotten)
 
   for edit passage in @passages {
-    if passage.candidates.any(candidate => forgotten.has(candidate)) { passage.text = none }
+    if passage.draws_on(forgotten) { passage.text = none }
   }
 }
 
