@@ -1,7 +1,8 @@
 // The rules that each device follows. Every method is one atomic write to the device's disk, and a
 // message that it returns is sent only after that write.
 import ./drafts { Draft, Refusal }
-import ./records { CandidateId, DeviceId, Record, RecordId }
+import ./index { Index }
+import ./records { CandidateId, DeviceId, Record, RecordId, Source }
 import ./roster { Roster }
 import ./shelf { Shelf }
 
@@ -55,6 +56,7 @@ pub type Node {
   pub readonly id: DeviceId,
   pub readonly roster: Frozen<Roster>,
   pub readonly store: Shelf,
+  index: Index = Index(),  // Of the store, which has a copy of all that's queued too.
   // For each device on the roster, the records that it hasn't acknowledged. The node's own is
   // empty.
   pub readonly queues: List<Shelf>,
@@ -105,6 +107,8 @@ pub type Node {
       @forgotten.has(confirmation.candidate) and not @reveals(confirmation.candidate)
     }
   }
+
+  claim every _, record in @store.records { @index.covers(record) }
 
   // A queued copy has all the text of the stored one, but for those who are forgotten.
   claim every queue in @queues {
@@ -330,6 +334,7 @@ pub fn Node.write(edit self, draft: Draft) -> RecordId {
 
   if @store.records.has(record.id) { panic("a device never reuses a serial number") }
   @next_serial += 1
+  @index.add(record)
   @store.add(record, @forgotten)
   for peer in 0..@queues.size {
     if is_peer(@roster, @id, peer) { @queues[peer].add(record, @forgotten) }
@@ -395,8 +400,9 @@ pub fn Node.sweep(edit self) {
     (old @store).records.get(id) is some(before) and record.agrees_with(before, @forgotten)
   }
 
+  places = @index.places_of(@awaiting_store_sweep) + @index.places_of(@awaiting_queue_sweep)
   if not @awaiting_queue_sweep.is_empty() {
-    for edit queue in @queues { queue.scrub(@forgotten) }
+    scrub_queues(edit @queues, places, @forgotten)
 
     // With the store done in the step before, nothing is left of these candidates.
     prove every candidate in @awaiting_queue_sweep {
@@ -426,9 +432,18 @@ pub fn Node.sweep(edit self) {
 
     @awaiting_queue_sweep.clear()
   } else if not @awaiting_store_sweep.is_empty() {
-    @store.scrub(@forgotten)
+    @store.scrub_at(places, @forgotten)
     swap(edit @awaiting_store_sweep, edit @awaiting_queue_sweep)
   }
+}
+
+fn scrub_queues(edit queues: List<Shelf>, places: [Source], forgotten: Set<CandidateId>) {
+  proved require every queue in queues { queue.reveals_only_at(places, forgotten) }
+
+  claim queues.size == old queues.size
+  claim every peer, queue in queues { queue.is_scrubbed_from((old queues)[peer], forgotten) }
+
+  for edit queue in queues { queue.scrub_at(places, forgotten) }
 }
 
 // Starts again from what's on the disk. An erasure that isn't confirmed is swept from the top.
@@ -631,6 +646,7 @@ pub fn Node.receive(edit self, sender: DeviceId, message: Message) -> Message? {
     :record(record, erased_for) => {
       @overhear(erased_for)
       if not @store.records.has(record.id) {
+        @index.add(record)
         @store.add(record, @forgotten)
         pass_on(edit @queues, @id, sender, record, @forgotten, @roster)
       }
@@ -920,6 +936,7 @@ fn Node.adopt(edit self, take roster: Roster) {
 
   if @roster.standing_of(@id) == :wiped {
     @store = Shelf()
+    @index = Index()
     @queues = List.filled(size, Shelf())
   } else {
     requeue(edit @queues, @id, @store, @forgotten, @roster, before)
@@ -1085,6 +1102,7 @@ fn Node.copy_for(self, newcomer: DeviceId) -> Node {
     id: newcomer,
     roster: @roster,
     store,
+    index: @index,
     queues,
     forgotten: @forgotten,
     overheard: @overheard,

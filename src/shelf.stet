@@ -61,15 +61,53 @@ pub fn Shelf.remove(edit self, id: RecordId) {
   @records.swap_remove(id)
 }
 
-pub fn Shelf.scrub(edit self, forgotten: Set<CandidateId>) {
-  claim every candidate in forgotten { not @reveals(candidate) }
-  claim every id, before in old @records {
-    @records.get(id) is some(after) and after.is_scrubbed_from(before, forgotten)
-  }
+// Whether this has the same records as `original`, but for the text that's derived from
+// `forgotten`.
+pub spec fn Shelf.is_scrubbed_from(self, original: Shelf, forgotten: Set<CandidateId>) -> Bool {
+  (every candidate in forgotten { not @reveals(candidate) })
+    and (every id, _ in @records { original.records.has(id) })
+    and every id, before in original.records {
+      @records.get(id) is some(after) and after.is_scrubbed_from(before, forgotten)
+    }
+}
 
-  claim every id, _ in @records { (old @records).has(id) }
+pub fn Shelf.scrub(edit self, forgotten: Set<CandidateId>) {
+  claim @is_scrubbed_from(old self, forgotten)
 
   for _, edit record in @records { record.scrub(forgotten) }
+}
+
+// Whether all the text here that's derived from `forgotten` is in one of these places.
+pub spec fn Shelf.reveals_only_at(self, places: [Source], forgotten: Set<CandidateId>) -> Bool {
+  every id, record in @records {
+    every position, passage in record.passages {
+      if passage.text is not none and passage.draws_on(forgotten) {
+        places.has(Source { record: id, position })
+      }
+    }
+  }
+}
+
+// Does what `scrub` does, but looks only in these places, which needn't all be on this shelf.
+pub fn Shelf.scrub_at(edit self, places: [Source], forgotten: Set<CandidateId>) {
+  proved require @reveals_only_at(places, forgotten)
+
+  claim @is_scrubbed_from(old self, forgotten)
+
+  for at, place in places {
+    invariant every id, _ in @records { (old @records).has(id) }
+    invariant every id, before in old @records {
+      @records.get(id) is some(after) and after.preserves(before, forgotten)
+    }
+
+    invariant every done in places[..at] {
+      if @passage(done) is some(passage) { passage.text is none or not passage.draws_on(forgotten) }
+    }
+
+    edit record = @records.get(place.record) else continue
+    edit passage = record.passages.get(place.position) else continue
+    if passage.text is not none and passage.draws_on(forgotten) { passage.text = none }
+  }
 }
 
 // Returns a scrubbed copy of all but one author's records.
