@@ -694,6 +694,36 @@ test "a wiped device passes on its request, and news of the device that it set u
     """)
 }
 
+test "a wiped device passes on its request, even if another has it already" with scenarios {
+  script = """
+    devices office ben cleo
+    apply office cv ada A
+    apply office cv2 bob B
+    settle
+    offline office
+    forget ben ada
+    retire cleo ben
+    settle
+    show ben
+    offline cleo
+    online office
+    settle
+    roster office
+    show office
+    """
+
+  expect_output(script, """
+    ben (wiped) holds 0 records
+    office knows of 3 devices
+      office: in service
+      ben: wiped
+      cleo: in service
+    office holds 2 records
+      letter cv: [erased]
+      letter cv2: "B"
+    """)
+}
+
 test "only a device that has been heard of can be retired" with scenarios {
   with_tool(() => {
     expect run_command("", input: "devices office ben\njoin ben dan\nretire office dan\n")
