@@ -143,7 +143,18 @@ fn History.is_refused(self, packet: Packet) -> Bool {
 fn History.settle(edit self) {
   _ = @simulator.settle()
   for node in @simulator.cluster.nodes {
-    if not node.is_wiped() { @check_agreement(node) }
+    if node.is_wiped() { @check_passed_on(node) } else { @check_agreement(node) }
+  }
+}
+
+// All that a wiped device knows has got to each unwiped one that has heard of it and can reach it.
+fn History.check_passed_on(self, wiped: Node) {
+  for node in @simulator.cluster.nodes {
+    are_in_touch = [node.id, wiped.id].all(device => @simulator.conditions[device] == Condition {})
+    if node.is_wiped() or not node.roster.knows(wiped.id) or not are_in_touch { continue }
+    expect node.forgotten.has_all(wiped.overheard)
+    expect node.confirmations.has_all(wiped.confirmations)
+    expect node.roster.covers(wiped.roster)
   }
 }
 

@@ -539,6 +539,11 @@ pub fn Node.messages_for(self, peer: DeviceId) -> List<Message> {
     if message is :record(_, _) { @roster.standing_of(peer) == :in_service }
   }
 
+  // A wiped device is only told of the devices, and not by another wiped one.
+  claim every message in result {
+    if @roster.standing_of(peer) == :wiped { message == :roster and not @is_wiped() }
+  }
+
   claim every message in result { @stands_behind(message) and message is not :record_stored(_) }
 
   if not @has_messages_for(peer) { return [] }
@@ -780,6 +785,7 @@ pub fn Node.hear(edit self, sender: DeviceId, heard: Roster) {
   }
 
   claim has_inherited(@confirmations, old @confirmations, @roster, old @roster)
+  claim @has_no_more_to_tell(old self)
   claim every id, record in @store.records { (old @store).records.get(id) == record }
   claim every candidate in @overheard { (old @overheard).has(candidate) }
 
@@ -800,6 +806,20 @@ pub fn Node.hear(edit self, sender: DeviceId, heard: Roster) {
   }
 
   if heard.covers(@roster) { @is_roster_untold[sender] = false }
+}
+
+// Whether news of devices has left each peer with just what it was still to be told of erasures,
+// and each newly heard one with just what its sponsor was.
+pub spec fn Node.has_no_more_to_tell(self, before: Node) -> Bool {
+  every peer: DeviceId {
+    every candidate: CandidateId {
+      if not before.roster.knows(peer) and @roster.sponsor_of(peer) is some(sponsor) {
+        @has_told(peer, candidate) == @has_told(sponsor, candidate)
+      } else {
+        @has_told(peer, candidate) == before.has_told(peer, candidate)
+      }
+    }
+  }
 }
 
 // Whether the new confirmations are just those that the newly heard devices' sponsors have.

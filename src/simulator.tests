@@ -230,3 +230,50 @@ test "random crashes don't restart a device that the script has crashed" {
   expect simulator.run(5).crashes == 10
   expect simulator.conditions.map(condition => condition.is_running) == [false, true, true]
 }
+
+// The devices that can be reached, and that nobody has retired.
+fn Simulator.working(self) -> List<DeviceId> {
+  devices: List<DeviceId> = List.filled_by(@conditions.size, device => device)
+  devices.filter(device => {
+    @is_reachable(device)
+      and @cluster.nodes.all(node => node.roster.standing_of(device) == :in_service)
+  })
+}
+
+// Sets up a device or two, and retires one, which is handed in or lost.
+fn Simulator.replace_one(edit self, edit rng: random.Rng) {
+  working = @working()
+  retiree = working[rng.below(working.size)]
+  for _ in 0..rng.between(1, 2) {
+    sponsors = @working()
+    @join(sponsors[rng.below(sponsors.size)])
+  }
+
+  if rng.chance(0.3) { @set_online(retiree, false) }
+  @retire(working.first_where(device => device != retiree) else panic("two are working"), retiree)
+}
+
+fn Simulator.markers_from(self, first: PacketId) -> List<cluster.Packet> {
+  @cluster.packets.keys()[first..].filter(packet => packet.message is :marker(_))
+}
+
+test "old erasures and wiped devices cost no markers, however devices are replaced" (seed: u64) {
+  set_time_limit(120s)
+  var simulator = Simulator(3, random.stream(seed, 0)), rng = random.stream(seed, 1)
+  for round in 0..4 {
+    var first = simulator.cluster.packets.size
+    simulator.forget(simulator.working()[0], CandidateId(u64(round)))
+    _ = simulator.settle()
+    for packet in simulator.markers_from(first) {
+      expect not simulator.cluster.nodes[packet.from].is_wiped()
+      expect not simulator.cluster.nodes[packet.to].is_wiped()
+    }
+
+    first = simulator.cluster.packets.size
+    simulator.faults = Faults { loss: rng.below(60) }
+    simulator.replace_one(edit rng)
+    _ = simulator.run(rng.below(6))
+    _ = simulator.settle()
+    expect simulator.markers_from(first).is_empty()
+  }
+}
