@@ -58,13 +58,17 @@ None.
   quoted twice. Records are never edited.
 - A record travels only from its author, until that's retired, and then from any device that has it
   and has heard. Markers, confirmations and news of devices are passed on by anyone, and are still
-  sent to retired and wiped devices.
+  sent to retired devices.
+- A wiped device passes on all that it knows to each device that isn't wiped, even one that joins
+  later. Once it's known to be wiped, it's sent only news of devices, so it relays no later request.
+- A new device is sent only the markers that its sponsor hadn't acknowledged. Its confirmations
+  aren't sent round where the others can work them out from its sponsor's.
 - A device that hears of a new one queues all its own records for it, and those of retired devices,
   since it can't tell which the new one was given. The device that set it up queues none of them.
 - A device that passes on a retired one's record queues it for each device in service, even one that
   may have it already, but not for the one that it has just come from.
 - A new device takes over, from the one that set it up, a copy of what's still queued of retired
-  devices' records. It starts with nothing else queued.
+  devices' records. It starts with no other record queued.
 - Any packet brings all that its sender knew of devices, so a retired device can hear from any.
 - A retired device that hasn't heard can still set up devices and retire others, and that counts.
 - A closed erasure stays closed when a device that has confirmed it sets up another.

@@ -75,6 +75,12 @@ fn Cluster.send_markers(edit self, from: DeviceId, to: DeviceId) {
   }
 }
 
+fn Cluster.send_rosters(edit self, from: DeviceId, to: DeviceId) {
+  for id in @send(from, to) {
+    if @packets.key_at(id).message == :roster { _ = @deliver(id) }
+  }
+}
+
 test "a confirmation brings news of the devices that were set up before it" {
   var cluster = Cluster(2)
   _ = cluster.write(1, :letter(ada, "Dear firm"))
@@ -95,7 +101,7 @@ test "an erasure stays complete when news of later devices comes without its mar
   cluster.join(1)
   cluster.join(2)
 
-  news = cluster.send(3, 0)[1]
+  [news] = cluster.send(3, 0) else panic("the erasure is no news")
   expect cluster.packets.key_at(news).message == :roster
   _ = cluster.deliver(news)
   expect cluster.nodes[0].roster.devices() == [0, 1, 2, 3]
@@ -112,28 +118,41 @@ test "a closed erasure only opens again for a device that a retired one set up" 
   expect cluster.status(0, ada) == :closed([2])
 
   for (newcomer, status) in [(3, Status.closed([2])), (4, Status.waiting_for([2, 4]))] {
-    for id in cluster.send(newcomer, 0) {
-      if cluster.packets.key_at(id).message == :roster { _ = cluster.deliver(id) }
-    }
-
+    cluster.send_rosters(newcomer, 0)
     expect cluster.nodes[0].roster.knows(newcomer) and cluster.status(0, ada) == status
   }
 }
 
-test "a wiped device is a go-between for markers, but takes and is sent no records" {
+test "a wiped device passes on its markers, but is sent no more, and takes no records" {
   var cluster = Cluster(3)
   _ = cluster.write(2, :letter(ada, "Dear firm"))
   late = cluster.send(2, 1)[0]
+  cluster.forget(0, ada)
+  cluster.sync([0, 1])
   cluster.retire(0, 1)
   cluster.sync([0, 1])
   expect cluster.nodes[1].is_wiped() and cluster.deliver(late) is none
 
-  cluster.forget(0, ada)
-  cluster.sync([0, 1])
   cluster.sync([1, 2])
-  cluster.sync([0, 1])
-  expect cluster.status(0, ada) == :complete
+  expect cluster.status(2, ada) == :complete
   expect cluster.nodes[1].store.records.is_empty() and cluster.send(2, 1).is_empty()
+
+  cluster.forget(2, CandidateId(2))
+  expect cluster.send(2, 1).is_empty()
+}
+
+test "a wiped device's request reaches a later device, even if its sponsor only heard of the wipe" {
+  var cluster = Cluster(2)
+  letter = cluster.write(0, :letter(ada, "Dear firm"))
+  cluster.forget(1, ada)
+  cluster.retire(0, 1)
+  cluster.send_rosters(0, 1)
+  cluster.send_rosters(1, 0)
+  expect cluster.nodes[0].roster.standing_of(1) == :wiped and cluster.nodes[0].forgotten.is_empty()
+
+  cluster.join(0)
+  cluster.sync([1, 2])
+  expect cluster.nodes[2].store.records[letter].passages[0].text is none
 }
 
 // Delivers some of the records that one device has for another, and no markers. Returns those.

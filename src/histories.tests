@@ -275,10 +275,11 @@ fn History.check_ending(edit self) {
   @check()
   expect @wiped == @retired
   for node in @simulator.cluster.nodes {
-    expect node.roster.devices().size == @device_count()
-    expect @asked.all(candidate => node.status(candidate) is :complete)
+    // A wiped device hears of later ones only from those that aren't wiped.
+    expect node.roster.devices().size == @device_count() or @wiped.size == @device_count()
     expect node.queues.all(queue => queue.records.is_empty())
     if not @retired.has(node.id) {
+      expect @asked.all(candidate => node.status(candidate) is :complete)
       expect @written.all((id, _) => node.store.records.has(id) or @retired.has(id.author))
     }
   }

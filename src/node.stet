@@ -178,8 +178,9 @@ pub type Node {
     }
   }
 
-  // Every peer is to be told of a new marker or confirmation.
-  claim every method except [receive, learn] {
+  // Every peer is to be told of a new marker or confirmation. `hear` and `set_up` say which
+  // confirmations of a new device need no telling.
+  claim every method except [receive, learn, hear, set_up] {
     every peer in 0..@queues.size {
       every candidate in @forgotten {
         if @has_told(peer, candidate) { @has_no_news(old self, peer, candidate) }
@@ -188,7 +189,7 @@ pub type Node {
   }
 
   // Only news gives a peer anything more to be told, so old erasures cost no more packets.
-  claim every method {
+  claim every method except [hear, set_up] {
     every peer in 0..@queues.size {
       every candidate in @forgotten {
         if @has_no_news(old self, peer, candidate) { @has_told(peer, candidate) }
@@ -510,6 +511,10 @@ fn Node.marker_for(self, candidate: CandidateId) -> Marker {
 
 pub fn Node.has_messages_for(self, peer: DeviceId) -> Bool {
   if not @roster.knows(peer) { return false }
+
+  // A wiped device has nothing to erase. But it has to hear of new devices, since it may hold a
+  // request that they lack.
+  if @roster.standing_of(peer) == :wiped { return @is_roster_untold[peer] and not @is_wiped() }
   @is_roster_untold[peer] or not (@untold[peer].is_empty() and @queues[peer].records.is_empty())
 }
 
@@ -547,6 +552,7 @@ pub fn Node.messages_for(self, peer: DeviceId) -> List<Message> {
   claim every message in result { @stands_behind(message) and message is not :record_stored(_) }
 
   if not @has_messages_for(peer) { return [] }
+  if @roster.standing_of(peer) == :wiped { return [:roster] }
   var news = @untold[peer].map(candidate => Message.marker(@marker_for(candidate)))
   if @is_roster_untold[peer] { news.push(:roster) }
 
@@ -802,7 +808,8 @@ pub fn Node.hear(edit self, sender: DeviceId, heard: Roster) {
     merged = before.merged(heard)
     is_due_to_be_wiped = merged.standing_of(@id) == :retired
     @adopt(if is_due_to_be_wiped { merged.with_standing(@id, :wiped) } else { merged })
-    inherit(edit @confirmations, edit @untold, @roster, before)
+    inherit(edit @confirmations, @forgotten, @roster, before)
+    inherit_untold(edit @untold, @roster, before)
   }
 
   if heard.covers(@roster) { @is_roster_untold[sender] = false }
@@ -851,21 +858,21 @@ pub spec fn is_inherited(
 
 // If a device had been set up before its sponsor got a marker, then news of it would have come with
 // the sponsor's confirmation. So one that's only heard of afterward started with the marker, and
-// clean. This is what keeps a complete erasure complete.
+// clean. This is what keeps a complete erasure complete. It's no news to pass on, since any peer
+// that has been told of the sponsor's confirmation works it out in the same way.
 fn inherit(
   edit confirmations: Set<Confirmation>,
-  edit untold: List<Set<CandidateId>>,
+  forgotten: Set<CandidateId>,
   roster: Roster,
   old_roster: Roster,
 ) {
+  proved require every confirmation in confirmations { forgotten.has(confirmation.candidate) }
+
   claim has_inherited(confirmations, old confirmations, roster, old_roster)
-  claim is_only_news_untold(untold, confirmations, old untold, old confirmations)
-  claim is_news_untold(untold, confirmations, old untold, old confirmations)
   claim every earlier in old confirmations { confirmations.has(earlier) }
   claim every confirmation in confirmations {
-    (old confirmations).has(confirmation)
-      or (not old_roster.knows(confirmation.device)
-        and any earlier in old confirmations { earlier.candidate == confirmation.candidate })
+    forgotten.has(confirmation.candidate)
+      and ((old confirmations).has(confirmation) or not old_roster.knows(confirmation.device))
   }
 
   for device in 0..roster.id_limit() {
@@ -876,40 +883,47 @@ fn inherit(
             and is_inherited(confirmation, confirmations, roster, old_roster)))
     }
 
-    invariant is_only_news_untold(untold, confirmations, old untold, old confirmations)
-    invariant is_news_untold(untold, confirmations, old untold, old confirmations)
-    invariant every confirmation in confirmations {
-      any earlier in old confirmations { earlier.candidate == confirmation.candidate }
-    }
+    invariant every confirmation in confirmations { forgotten.has(confirmation.candidate) }
 
     if old_roster.knows(device) { continue }
     sponsor = roster.sponsor_of(device) else continue
-    confirmed = confirmations.keys().filter(confirmation => confirmation.device == sponsor)
-    confirm_all(edit confirmations, edit untold, device, confirmed.map(given => given.candidate))
+    confirmed = forgotten.filter(candidate => {
+      confirmations.has(Confirmation { candidate, device: sponsor })
+    })
+
+    confirm_all(edit confirmations, device, confirmed)
   }
 }
 
-// Whether each erasure that has become untold has a new confirmation.
-spec fn is_only_news_untold(
-  untold: [Set<CandidateId>],
-  confirmations: Set<Confirmation>,
-  old_untold: [Set<CandidateId>],
-  old_confirmations: Set<Confirmation>,
-) -> Bool {
-  untold.size == old_untold.size and every peer, candidates in untold {
-    every candidate in candidates {
-      old_untold[peer].has(candidate) or any confirmation in confirmations {
-        confirmation.candidate == candidate and not old_confirmations.has(confirmation)
-      }
+// In the same way, a device that's newly heard of was set up after all that its sponsor has
+// acknowledged, so it started with that.
+fn inherit_untold(edit untold: List<Set<CandidateId>>, roster: Roster, old_roster: Roster) {
+  proved require untold.size == roster.id_limit()
+
+  claim untold.size == old untold.size
+  claim every device, candidates in untold {
+    if not old_roster.knows(device) and roster.sponsor_of(device) is some(sponsor) {
+      identical(candidates, untold[sponsor])
+    } else {
+      identical(candidates, (old untold)[device])
+    }
+  }
+
+  claim every candidates in untold {
+    any earlier in old untold { identical(candidates, earlier) }
+  }
+
+  for device in 0..untold.size {
+    if not old_roster.knows(device) and roster.sponsor_of(device) is some(sponsor) {
+      untold[device] = untold[sponsor]
     }
   }
 }
 
 fn confirm_all(
   edit confirmations: Set<Confirmation>,
-  edit untold: List<Set<CandidateId>>,
   device: DeviceId,
-  candidates: [CandidateId],
+  candidates: Set<CandidateId>,
 ) {
   claim every confirmation: Confirmation {
     confirmations.has(confirmation)
@@ -917,23 +931,7 @@ fn confirm_all(
         or (confirmation.device == device and candidates.has(confirmation.candidate)))
   }
 
-  claim is_only_news_untold(untold, confirmations, old untold, old confirmations)
-  claim is_news_untold(untold, confirmations, old untold, old confirmations)
-
-  for at, candidate in candidates {
-    invariant every confirmation: Confirmation {
-      confirmations.has(confirmation)
-        == ((old confirmations).has(confirmation)
-          or (confirmation.device == device and candidates[..at].has(confirmation.candidate)))
-    }
-
-    invariant is_only_news_untold(untold, confirmations, old untold, old confirmations)
-    invariant is_news_untold(untold, confirmations, old untold, old confirmations)
-
-    if confirmations.add(Confirmation { candidate, device }) {
-      tell_everyone(edit untold, candidate)
-    }
-  }
+  for candidate in candidates { confirmations.add(Confirmation { candidate, device }) }
 }
 
 // Moves on to a roster that has news.
@@ -1050,22 +1048,33 @@ pub fn Node.set_up(edit self, newcomer: DeviceId) -> Node {
         or (confirmation.device == newcomer and @forgotten.has(confirmation.candidate)))
   }
 
+  // An erasure that this device has confirmed gives no peer anything more to be told.
+  claim every peer: DeviceId {
+    every candidate in @forgotten {
+      @has_told(peer, candidate)
+        == (peer == newcomer
+          or ((old self).has_told(peer, candidate) and @knows_confirmed(candidate, @id)))
+    }
+  }
+
+  claim every candidate in @forgotten { (old @forgotten).has(candidate) }
   claim result.id == newcomer and result.is_copy_of(self)
 
   @adopt(@roster.with_newcomer(newcomer, sponsor: @id))
   @queues[newcomer] = Shelf()
-  candidates = @forgotten.keys()
-  prove every candidate: CandidateId { candidates.has(candidate) == @forgotten.has(candidate) }
-  confirm_all(edit @confirmations, edit @untold, newcomer, candidates)
-  prove every candidate in @forgotten {
-    @confirmations.has(Confirmation { candidate, device: newcomer })
-  }
+  confirm_all(edit @confirmations, newcomer, @forgotten)
+
+  // Peers work out the newcomer's confirmations from this device's own, where it has given those.
+  unconfirmed = @forgotten.filter(candidate => not @knows_confirmed(candidate, @id))
+  for edit candidates in @untold { candidates.add_all(unconfirmed) }
+  @untold[newcomer] = Set()
 
   @copy_for(newcomer)
 }
 
 // Whether this knows all that its sponsor does, and has each of its records without the text that's
-// forgotten. It has told nobody anything, and takes no record as sent that its sponsor doesn't.
+// forgotten. It has told nobody of the devices, and takes no erasure as told or record as sent that
+// its sponsor doesn't.
 pub spec fn Node.is_copy_of(self, sponsor: Node) -> Bool {
   identical(@roster, sponsor.roster)
     and identical(@forgotten, sponsor.forgotten)
@@ -1077,7 +1086,9 @@ pub spec fn Node.is_copy_of(self, sponsor: Node) -> Bool {
     })
     and every peer: DeviceId {
       not @has_told_roster(peer)
-        and (every candidate in @forgotten { not @has_told(peer, candidate) })
+        and (every candidate in @forgotten {
+          @has_told(peer, candidate) == (peer == sponsor.id or sponsor.has_told(peer, candidate))
+        })
         and every id: RecordId {
           if @has_handed_over(peer, id) {
             peer == sponsor.id or id.author == @id or sponsor.has_handed_over(peer, id)
@@ -1118,6 +1129,9 @@ fn Node.copy_for(self, newcomer: DeviceId) -> Node {
     )
   }
 
+  var untold = @untold
+  untold[@id] = Set()
+
   Node {
     id: newcomer,
     roster: @roster,
@@ -1127,7 +1141,7 @@ fn Node.copy_for(self, newcomer: DeviceId) -> Node {
     forgotten: @forgotten,
     overheard: @overheard,
     confirmations: @confirmations,
-    untold: List.filled(@queues.size, @forgotten),
+    untold,
     is_roster_untold: List.filled(@queues.size, true),
   }
 }
