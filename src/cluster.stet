@@ -2,6 +2,7 @@
 // its claims hold for any delay, loss, replay or crash that a caller can come up with.
 import ./drafts { Draft }
 import ./lineage { has_derived_text, is_derived, is_true_copy }
+import ./news { is_backed, knows_as_much, told_peers_know }
 import ./node { Confirmation, Message, Node, Status }
 import ./origins { Origin, accounts_for, are_in_order, matches_origins, started_clean }
 import ./records { CandidateId, DeviceId, Record, RecordId, Source }
@@ -128,7 +129,8 @@ pub type Cluster {
   }
 
   // No news is lost: a device keeps telling a peer of an erasure until the peer knows as much.
-  claim every node in @nodes { told_peers_know(node, @nodes) }
+  claim told_peers_know(@nodes, @origins)
+  claim every packet in @packets { is_backed(packet, @nodes, @origins) }
   claim every node in @nodes {
     every peer, other in @nodes {
       if node.has_told_roster(peer) { other.roster.includes(node.roster) }
@@ -143,6 +145,7 @@ pub type Cluster {
     @nodes.get(packet.from) is some(sender)
       and sender.stands_behind(packet.message)
       and sender.roster.includes(packet.roster)
+      and packet.roster.knows(packet.from)
   }
 
   claim every packet in @packets {
@@ -208,32 +211,6 @@ spec fn is_truthful(nodes: [Node], message: Message) -> Bool {
   every confirmation: Confirmation {
     if message.reports(confirmation) { was_given(nodes, confirmation) }
   }
-}
-
-spec fn knows_as_much(node: Node, other: Node, candidate: CandidateId) -> Bool {
-  node.forgotten.has(candidate) and every confirmation in other.confirmations {
-    confirmation.candidate != candidate or node.confirmations.has(confirmation)
-  }
-}
-
-spec fn told_peers_know(node: Node, nodes: [Node]) -> Bool {
-  every peer, other in nodes {
-    every candidate in node.forgotten {
-      if node.has_told(peer, candidate) { knows_as_much(other, node, candidate) }
-    }
-  }
-}
-
-// A peer that counts as told has missed nothing, since a new confirmation makes it untold again.
-proof fn told_peers_missed_nothing(nodes: [Node], before: Node, after: Node) {
-  require told_peers_know(before, nodes)
-  require every peer in 0..after.queues.size {
-    every candidate in after.forgotten {
-      if after.has_told(peer, candidate) { after.has_no_news(before, peer, candidate) }
-    }
-  }
-
-  claim told_peers_know(after, nodes)
 }
 
 spec fn holds_true_copies(node: Node, history: [Record], requests: [CandidateId]) -> Bool {
@@ -371,18 +348,123 @@ pub spec fn Cluster.is_idle(self) -> Bool {
   }
 }
 
-// Whether every device knows that every request is confirmed by them all. And unless it's wiped, it
-// has every record whose author isn't.
+// Whether every device that isn't wiped has every request's marker, and knows that they have all
+// confirmed it or been wiped. And it has every record whose author isn't wiped.
 pub spec fn Cluster.is_finished(self) -> Bool {
   every node in @nodes {
     has_every_record = every record in @history {
       node.store.records.has(record.id) or @nodes[record.id.author].is_wiped()
     }
 
-    (node.is_wiped() or has_every_record) and every candidate in @requests {
-      node.is_complete(candidate) and every device in 0..@nodes.size {
-        node.confirmations.has(Confirmation { candidate, device })
-      }
+    node.is_wiped()
+      or (has_every_record and every candidate in @requests {
+        node.forgotten.has(candidate) and node.is_complete(candidate) and every other in @nodes {
+          other.is_wiped() or node.confirmations.has(Confirmation { candidate, device: other.id })
+        }
+      })
+  }
+}
+
+// Whether the node has each of the other's markers, and all of its news of devices.
+spec fn has_news_of(node: Node, other: Node) -> Bool {
+  node.roster.includes(other.roster)
+    and every candidate in other.forgotten { node.forgotten.has(candidate) }
+}
+
+// A device, wiped or not, only falls silent to an unwiped one once that has all that it knows.
+pub proof fn quiet_means_passed_on(cluster: Cluster, device: DeviceId, peer: DeviceId) {
+  require peer < cluster.nodes.size and cluster.is_quiet(device, peer)
+  require cluster.nodes[device].roster.knows(peer)
+  require cluster.nodes[device].roster.standing_of(peer) != :wiped
+
+  spec (node, other) = (cluster.nodes[device], cluster.nodes[peer])
+  claim has_news_of(other, node)
+  claim every confirmation in node.confirmations { other.confirmations.has(confirmation) }
+
+  if peer != device {
+    prove other.roster.includes(node.roster)
+    prove every candidate in node.forgotten {
+      knows_as_much(other, node, cluster.origins, candidate)
+    } by {
+      prove news.counts_told(node, cluster.origins, candidate, peer)
+      unfold told_peers_know(cluster.nodes, cluster.origins)
+    }
+
+    prove every confirmation in node.confirmations { other.confirmations.has(confirmation) } by {
+      prove node.roster.knows(confirmation.device) and confirmation.device < cluster.origins.size
+      prove news.counts_confirmed(
+        node, cluster.origins, confirmation.candidate, confirmation.device,
+      )
+      prove news.counts_confirmed(
+        other, cluster.origins, confirmation.candidate, confirmation.device,
+      )
+    }
+  }
+}
+
+// News reaches the first device that isn't wiped, by way of the wiped ones before it, since each of
+// those knows the devices that it set up. `device` knows that all before `next` are wiped.
+proof fn first_unwiped_hears(cluster: Cluster, first: DeviceId, device: DeviceId, next: DeviceId) {
+  require cluster.is_idle() and next <= first < cluster.nodes.size and device < cluster.nodes.size
+  require every earlier in 0..first { cluster.nodes[earlier].is_wiped() }
+  require not cluster.nodes[first].is_wiped()
+  require every earlier: DeviceId {
+    if earlier < next { cluster.nodes[device].roster.standing_of(earlier) == :wiped }
+  }
+
+  decreases first - next
+
+  claim has_news_of(cluster.nodes[first], cluster.nodes[device])
+
+  prove cluster.nodes[device].roster.knows(next) by { unfold are_in_order(cluster.origins) }
+
+  if cluster.nodes[device].roster.standing_of(next) == :wiped {
+    first_unwiped_hears(cluster, first, device, next + 1)
+  } else {
+    quiet_means_passed_on(cluster, device, next)
+    if next < first { first_unwiped_hears(cluster, first, next, next + 1) }
+  }
+}
+
+// And the first passes it on to every other that isn't wiped.
+proof fn unwiped_hears(cluster: Cluster, device: DeviceId, other: DeviceId) {
+  require cluster.is_idle() and device < cluster.nodes.size and other < cluster.nodes.size
+  require not cluster.nodes[device].is_wiped()
+
+  claim has_news_of(cluster.nodes[device], cluster.nodes[other])
+
+  if cluster.nodes.find_where(node => not node.is_wiped()) is some(first) {
+    first_unwiped_hears(cluster, first, other, 0)
+    first_unwiped_hears(cluster, first, device, 0)
+    quiet_means_passed_on(cluster, first, device)
+  }
+}
+
+proof fn unwiped_has_caught_up(cluster: Cluster, device: DeviceId, other: DeviceId) {
+  require cluster.is_idle() and device < cluster.nodes.size and other < cluster.nodes.size
+  require not cluster.nodes[device].is_wiped()
+
+  spec (node, peer) = (cluster.nodes[device], cluster.nodes[other])
+  claim every candidate in cluster.requests {
+    node.forgotten.has(candidate)
+      and not node.awaits(candidate, other)
+      and (peer.is_wiped() or node.confirmations.has(Confirmation { candidate, device: other }))
+  }
+
+  claim every record in cluster.history {
+    record.id.author != other or peer.is_wiped() or node.store.records.has(record.id)
+  }
+
+  prove every at, holder in cluster.nodes { has_news_of(node, holder) } by {
+    unwiped_hears(cluster, device, at)
+  }
+
+  if not peer.is_wiped() {
+    unwiped_hears(cluster, other, device)
+    prove cluster.is_quiet(other, device) and cluster.is_quiet(device, other)
+    quiet_means_passed_on(cluster, other, device)
+    prove every record in cluster.history {
+      record.id.author != other or device == other or peer.has_handed_over(device, record.id)
     }
   }
 }
@@ -393,74 +475,31 @@ pub proof fn idle_means_finished(cluster: Cluster) {
 
   claim cluster.is_finished()
 
-  // Every device knows the first one, which therefore hears of them all, and tells them all.
-  prove every node in cluster.nodes { node.roster.knows(0) } by {
-    unfold are_in_order(cluster.origins)
-  }
-
   prove every device, node in cluster.nodes {
-    cluster.is_quiet(device, 0) and cluster.nodes[0].roster.includes(node.roster)
-  }
-
-  prove every device in 0..cluster.nodes.size { cluster.nodes[0].roster.knows(device) }
-  prove every device, node in cluster.nodes {
-    cluster.is_quiet(0, device) and node.roster.includes(cluster.nodes[0].roster)
-  }
-
-  prove every device, node in cluster.nodes {
-    every peer, other in cluster.nodes {
-      cluster.is_quiet(device, peer)
-        and node.roster.knows(peer)
-        and other.roster.includes(node.roster)
-    }
-  }
-
-  prove every candidate in cluster.requests {
-    every node in cluster.nodes { node.forgotten.has(candidate) }
-  }
-
-  prove every candidate in cluster.requests {
-    every device, node in cluster.nodes {
-      node.confirmations.has(Confirmation { candidate, device })
-    }
-  }
-
-  prove every candidate in cluster.requests {
-    every node in cluster.nodes {
-      every device, other in cluster.nodes {
-        other.has_told(node.id, candidate) or device == node.id
+    every other: DeviceId {
+      if other < cluster.nodes.size and not node.is_wiped() {
+        every candidate in cluster.requests {
+          node.forgotten.has(candidate)
+            and not node.awaits(candidate, other)
+            and (cluster.nodes[other].is_wiped()
+              or node.confirmations.has(Confirmation { candidate, device: other }))
+        }
       }
     }
-  }
-
-  prove every candidate in cluster.requests {
-    every node in cluster.nodes {
-      every device, other in cluster.nodes {
-        other.forgotten.has(candidate)
-          and node.confirmations.has(Confirmation { candidate, device })
-      }
+  } by {
+    if other < cluster.nodes.size and not node.is_wiped() {
+      unwiped_has_caught_up(cluster, device, other)
     }
   }
 
-  prove every node in cluster.nodes {
-    every device: DeviceId {
-      not node.roster.knows(device)
-        or cluster.nodes.get(device) is some(other) and other.id == device
-    }
-  }
-
-  prove every candidate in cluster.requests {
-    every node in cluster.nodes { node.is_complete(candidate) }
-  }
-
-  prove every record in cluster.history {
-    every device, node in cluster.nodes {
-      author = cluster.nodes[record.id.author]
+  prove every device, node in cluster.nodes {
+    every record in cluster.history {
       node.is_wiped()
-        or author.is_wiped()
-        or device == record.id.author
-        or author.has_handed_over(device, record.id)
+        or node.store.records.has(record.id)
+        or cluster.nodes[record.id.author].is_wiped()
     }
+  } by {
+    if not node.is_wiped() { unwiped_has_caught_up(cluster, device, record.id.author) }
   }
 }
 
@@ -546,7 +585,8 @@ proof fn quiet_peer_has_caught_up(
   other = cluster.nodes[peer]
   prove cluster.is_quiet(device, peer) and cluster.is_quiet(peer, device)
   prove node.roster.knows(peer) and other.roster.knows(device) and not other.is_wiped()
-  prove every candidate in node.forgotten { other.forgotten.has(candidate) }
+  quiet_means_passed_on(cluster, device, peer)
+  quiet_means_passed_on(cluster, peer, device)
   prove every candidate in other.forgotten {
     node.confirmations.has(Confirmation { candidate, device: peer })
   }
@@ -603,6 +643,7 @@ pub fn Cluster.write(edit self, device: DeviceId, draft: Draft) -> RecordId {
 
   spec before = @nodes
   id = @nodes[device].write(draft)
+  proof news.work_loses_no_news(before, @nodes, @origins, device)
   spec author = @nodes[device]
   spec record = author.store.records[id]
   proof lineage.old_copies_stay_true(@history, record, @requests)
@@ -625,7 +666,9 @@ pub fn Cluster.forget(edit self, device: DeviceId, candidate: CandidateId) {
 
   proof lineage.request_keeps_copies_true(@history, @requests, candidate)
   @requests = proof_only(@requests + [candidate])
+  spec before = @nodes
   @nodes[device].forget(candidate)
+  proof news.work_loses_no_news(before, @nodes, @origins, device)
 }
 
 pub fn Cluster.sweep(edit self, device: DeviceId) {
@@ -633,7 +676,7 @@ pub fn Cluster.sweep(edit self, device: DeviceId) {
   @nodes[device].sweep()
   proof queues_follow_the_store(@nodes[device], @history, @requests)
   proof adds_nothing_by_ids(before[device], @nodes[device], @history, @requests)
-  proof told_peers_missed_nothing(before, before[device], @nodes[device])
+  proof news.work_loses_no_news(before, @nodes, @origins, device)
 
   // No device has lost a record, and nothing has left a queue.
   prove every peer: DeviceId {
@@ -649,7 +692,11 @@ pub fn Cluster.sweep(edit self, device: DeviceId) {
   }
 }
 
-pub fn Cluster.restart(edit self, device: DeviceId) { @nodes[device].restart() }
+pub fn Cluster.restart(edit self, device: DeviceId) {
+  spec before = @nodes
+  @nodes[device].restart()
+  proof news.work_loses_no_news(before, @nodes, @origins, device)
+}
 
 // Sets up a new device from the sponsor's disk. It gets the next id.
 pub fn Cluster.join(edit self, sponsor: DeviceId) {
@@ -676,21 +723,21 @@ pub fn Cluster.join(edit self, sponsor: DeviceId) {
     clean_by_ids(newcomer, candidate, @history, @requests)
   }
 
-  proof told_peers_missed_nothing(before, before[sponsor], @nodes[sponsor])
   prove every candidate in @origins[sponsor].markers {
     @nodes[sponsor].confirmations.has(Confirmation { candidate, device: sponsor })
   }
 
   proof origins.newcomer_keeps_order(@origins, sponsor, newcomer.forgotten)
+  spec old_origins = @origins
   @origins = proof_only(@origins + [Origin { sponsor, markers: newcomer.forgotten }])
-  prove every node in @nodes { told_peers_know(node, @nodes) }
-  prove every device, node in @nodes {
-    before[device].queues.size <= id
-      and every candidate in node.forgotten { not node.has_told(id, candidate) }
-  }
-
-  prove every node in @nodes + [newcomer] { told_peers_know(node, @nodes + [newcomer]) }
+  prove news.follows_sponsor(before[sponsor], @nodes[sponsor], id)
+  prove news.follows_sponsor(before[sponsor], newcomer, id)
   @nodes.push(newcomer)
+  prove news.is_join(before, @nodes, old_origins, @origins, sponsor)
+  proof news.join_keeps_peers_told(before, @nodes, old_origins, @origins, sponsor)
+  prove every packet in @packets { is_backed(packet, @nodes, @origins) } by {
+    news.join_keeps_packet_backed(before, @nodes, old_origins, @origins, sponsor, packet)
+  }
 
   // The only new confirmations are the newcomer's own.
   prove every confirmation: Confirmation {
@@ -709,7 +756,7 @@ pub fn Cluster.retire(edit self, device: DeviceId, retiree: DeviceId) {
   @nodes[device].retire(retiree)
   proof queues_follow_the_store(@nodes[device], @history, @requests)
   proof adds_nothing_by_ids(before[device], @nodes[device], @history, @requests)
-  proof told_peers_missed_nothing(before, before[device], @nodes[device])
+  proof news.work_loses_no_news(before, @nodes, @origins, device)
 }
 
 // Sends all that one device has for another. Nothing arrives until it's passed to `deliver`.
@@ -735,6 +782,13 @@ pub fn Cluster.send(edit self, from: DeviceId, to: DeviceId) -> List<PacketId> {
         not has_derived_text(record, candidate, @history)
       }
     }
+  }
+
+  spec roster = @nodes[from].roster
+  prove every message in messages {
+    is_backed(Packet { from, to, roster, message }, @nodes, @origins)
+  } by {
+    news.new_packet_is_backed(Packet { from, to, roster, message }, @nodes, @origins)
   }
 
   var sent = List<PacketId>()
@@ -774,8 +828,8 @@ fn Cluster.deliver_roster(edit self, id: PacketId) {
   spec after = @nodes[packet.to]
   proof queues_follow_the_store(after, @history, @requests)
   proof adds_nothing_by_ids(before, after, @history, @requests)
-  proof told_peers_missed_nothing(nodes, before, after)
   prove matches_origins(after.roster, @origins)
+  proof news.hearing_loses_no_news(nodes, @nodes, @origins, packet.to)
   prove every confirmation in after.confirmations {
     before.confirmations.has(confirmation) or started_clean(confirmation, @origins)
   } by {
@@ -836,22 +890,7 @@ fn Cluster.deliver_message(edit self, id: PacketId) -> Message? {
     }
   }
 
-  // However old the packet is, its sender still knows all that it says.
-  prove every candidate: CandidateId {
-    if @nodes[packet.to].is_covered_by(packet.message, candidate) {
-      knows_as_much(@nodes[packet.from], @nodes[packet.to], candidate)
-    }
-  }
-
-  // So each peer that the receiver counts as told knows as much as it does.
-  prove every peer, other in @nodes {
-    every candidate in @nodes[packet.to].forgotten {
-      if @nodes[packet.to].has_told(peer, candidate) {
-        knows_as_much(other, @nodes[packet.to], candidate)
-      }
-    }
-  }
-
+  proof news.receiving_loses_no_news(before, @nodes, @origins, packet)
   answer
 }
 
@@ -868,7 +907,9 @@ fn Cluster.answer(edit self, id: PacketId, take message: Message) -> PacketId {
   claim identical(@nodes, old @nodes)
 
   (from, to) = (@packets.key_at(id).to, @packets.key_at(id).from)
-  remember(edit @packets, Packet { from, to, roster: @nodes[from].roster, message })
+  packet = Packet { from, to, roster: @nodes[from].roster, message }
+  proof news.new_packet_is_backed(packet, @nodes, @origins)
+  remember(edit @packets, packet)
 }
 
 fn remember(edit packets: Set<Packet>, take packet: Packet) -> PacketId {

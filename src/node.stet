@@ -370,6 +370,17 @@ fn tell_everyone(edit untold: List<Set<CandidateId>>, candidate: CandidateId) {
   for edit candidates in untold { candidates.add(candidate) }
 }
 
+fn tell_everyone_all(edit untold: List<Set<CandidateId>>, news: Set<CandidateId>) {
+  claim untold.size == old untold.size
+  claim every peer, candidates in untold {
+    every other: CandidateId {
+      candidates.has(other) == (news.has(other) or (old untold)[peer].has(other))
+    }
+  }
+
+  for edit candidates in untold { candidates.add_all(news) }
+}
+
 // Whether all that was untold still is, and so is each erasure that has a new confirmation.
 spec fn is_news_untold(
   untold: [Set<CandidateId>],
@@ -931,7 +942,15 @@ fn confirm_all(
         or (confirmation.device == device and candidates.has(confirmation.candidate)))
   }
 
-  for candidate in candidates { confirmations.add(Confirmation { candidate, device }) }
+  for candidate in candidates {
+    invariant every confirmation: Confirmation {
+      is_done = candidates.has(confirmation.candidate) and not _rest.has(confirmation.candidate)
+      confirmations.has(confirmation)
+        == ((old confirmations).has(confirmation) or (confirmation.device == device and is_done))
+    }
+
+    confirmations.add(Confirmation { candidate, device })
+  }
 }
 
 // Moves on to a roster that has news.
@@ -1057,7 +1076,6 @@ pub fn Node.set_up(edit self, newcomer: DeviceId) -> Node {
     }
   }
 
-  claim every candidate in @forgotten { (old @forgotten).has(candidate) }
   claim result.id == newcomer and result.is_copy_of(self)
 
   @adopt(@roster.with_newcomer(newcomer, sponsor: @id))
@@ -1066,8 +1084,12 @@ pub fn Node.set_up(edit self, newcomer: DeviceId) -> Node {
 
   // Peers work out the newcomer's confirmations from this device's own, where it has given those.
   unconfirmed = @forgotten.filter(candidate => not @knows_confirmed(candidate, @id))
-  for edit candidates in @untold { candidates.add_all(unconfirmed) }
-  @untold[newcomer] = Set()
+  tell_everyone_all(edit @untold, unconfirmed)
+  prove every candidates in @untold {
+    every candidate in candidates { @forgotten.has(candidate) }
+  }
+
+  @untold[newcomer].clear()
 
   @copy_for(newcomer)
 }
