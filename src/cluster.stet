@@ -372,7 +372,7 @@ spec fn has_news_of(node: Node, other: Node) -> Bool {
 }
 
 // A device, wiped or not, only falls silent to an unwiped one once that has all that it knows.
-pub proof fn quiet_means_passed_on(cluster: Cluster, device: DeviceId, peer: DeviceId) {
+proof fn quiet_means_passed_on(cluster: Cluster, device: DeviceId, peer: DeviceId) {
   require peer < cluster.nodes.size and cluster.is_quiet(device, peer)
   require cluster.nodes[device].roster.knows(peer)
   require cluster.nodes[device].roster.standing_of(peer) != :wiped
@@ -400,6 +400,32 @@ pub proof fn quiet_means_passed_on(cluster: Cluster, device: DeviceId, peer: Dev
       )
     }
   }
+}
+
+// Whether the peer has heard of the device, and hasn't been wiped, so that it's owed all its news.
+pub spec fn Cluster.is_listening(self, peer: DeviceId, device: DeviceId) -> Bool {
+  @nodes.get(peer) is some(other) and not other.is_wiped() and other.roster.knows(device)
+}
+
+// Whether the peer has all that a wiped device knows, of requests, confirmations and devices.
+pub spec fn Cluster.has_taken_over(self, peer: DeviceId, device: DeviceId) -> Bool {
+  @nodes.get(device) is some(node)
+    and @nodes.get(peer) is some(other)
+    and other.roster.includes(node.roster)
+    and (every candidate in node.overheard { other.forgotten.has(candidate) })
+    and every confirmation in node.confirmations { other.confirmations.has(confirmation) }
+}
+
+// A wiped device passes on all that it knows, even to a device that joined after the wipe.
+pub proof fn wiped_device_passes_on(cluster: Cluster, device: DeviceId, peer: DeviceId) {
+  require cluster.is_quiet(device, peer) and cluster.is_quiet(peer, device)
+  require cluster.nodes[device].is_wiped() and cluster.is_listening(peer, device)
+
+  claim cluster.has_taken_over(peer, device)
+
+  prove cluster.nodes[device].roster.includes(cluster.nodes[peer].roster)
+
+  quiet_means_passed_on(cluster, device, peer)
 }
 
 // News reaches the first device that isn't wiped, by way of the wiped ones before it, since each of

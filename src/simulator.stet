@@ -92,13 +92,21 @@ pub fn Simulator.run(edit self, ticks: Size) -> Tally {
 // way.
 pub fn Simulator.settle(edit self) -> Tally {
   // If every device can be reached, it doesn't stop until every erasure is complete on every
-  // device, and every record has arrived. That it does stop is only tested.
+  // unwiped one, and every record has arrived. That it does stop is only tested.
   claim if @can_reach_all() { @cluster.is_finished() }
 
   // And if the devices on any one's roster that are in service can be reached, they have the same
   // records and markers, and none is waiting for another.
   claim every viewer in 0..@conditions.size {
     if @can_reach_in_service(viewer) { @cluster.agrees_in_service(viewer) }
+  }
+
+  // A wiped device has passed on all that it knows to each unwiped one that has heard of it, if
+  // both can be reached.
+  claim every device in 0..@conditions.size {
+    every peer in 0..@conditions.size {
+      if @can_hand_over(device, peer) { @cluster.has_taken_over(peer, device) }
+    }
   }
 
   faults = replace(edit @faults, Faults {})
@@ -108,6 +116,14 @@ pub fn Simulator.settle(edit self) -> Tally {
     if @can_reach_in_service(viewer) { @cluster.agrees_in_service(viewer) }
   } by {
     cluster.quiet_means_agreed(@cluster, viewer)
+  }
+
+  prove every device in 0..@conditions.size {
+    every peer in 0..@conditions.size {
+      if @can_hand_over(device, peer) { @cluster.has_taken_over(peer, device) }
+    }
+  } by {
+    cluster.wiped_device_passes_on(@cluster, device, peer)
   }
 
   @faults = faults
@@ -142,6 +158,12 @@ spec fn Simulator.can_reach_in_service(self, viewer: DeviceId) -> Bool {
   @cluster.shows_in_service(viewer, viewer) and every device in 0..@conditions.size {
     if @cluster.shows_in_service(viewer, device) { @is_reachable(device) }
   }
+}
+
+spec fn Simulator.can_hand_over(self, device: DeviceId, peer: DeviceId) -> Bool {
+  @cluster.nodes[device].is_wiped()
+    and @cluster.is_listening(peer, device)
+    and @can_send(device, peer)
 }
 
 fn Simulator.has_work(self) -> Bool {
