@@ -5,7 +5,8 @@ forgotten, a marker with only opaque ids spreads between them. Each device erase
 from that candidate, including its queued messages and notes written offline afterward, and then
 confirms. This command plays a script on simulated devices, over a network that delays, loses and
 replays packets while devices crash, and reports what was erased and who is outstanding.
-Laptops can join, and one that's lost or handed in can be retired.
+Laptops can join, and one that's lost or handed in can be retired. It's meant for a firm with up to
+20 laptops in service (see [What it costs](#what-it-costs)).
 
 Build it with `stet build`, and then try `tmp/main stories/ada.txt --seed 7`, or:
 
@@ -155,9 +156,23 @@ It isn't proved that the program never panics. Lookups are checked at run time, 
 that a device never reuses a record's id, that a wiped one doesn't write or set up another, and that
 a letter to be copied has one passage and one id. A check that fails stops the program.
 
-The tests also run 8 devices with 5,000 candidates, which takes about 2 seconds and 145 MB. Each
-sweep reads a whole store, so settling after each of 500 requests there takes about 5 seconds.
-Having them all reapply twice takes about 2 seconds and 120 MB.
-Replacing all 8 laptops, one by one, takes about 6 seconds and 440 MB, since each join sends every
-marker round again, and each device passes a retired one's records to every other.
+## What it costs
+The program is meant for up to 20 laptops in service. It refuses no firm for its size, but each
+laptop tells every other, and the simulator keeps every packet so that it can replay it. So time and
+memory grow faster than the square of their number. These were measured on one machine, with
+one-word letters and no faults:
+
+| | 20 laptops | 60 laptops |
+|-|-|-|
+| Filing 5,000 letters | 0.3 s, 110 MB | 0.7 s, 330 MB |
+| The same, and then retiring their author | 4 s, 1.1 GB | 37 s, 10.6 GB |
+| Filing 500 letters, and taking 500 requests | 2 s, 240 MB | 30 s, 3.4 GB |
+
+A request costs the same however many other records there are. With 8 laptops and 40,000 letters,
+5,000 requests take about 3 s and 470 MB, whether they're settled together or one at a time.
+
+Wiped laptops don't count toward the 20, though each still takes some memory and time. With 500 old
+erasures, replacing a laptop 50 times takes 0.5 s and 100 MB in a firm of three, and 6 s and 670 MB
+in a firm of 20. Doing it 200 times in the firm of three takes 7 s and 1.2 GB.
+
 Nothing is saved between runs. NOTES.md has the open question and the smaller rules.
