@@ -1,7 +1,12 @@
 # Notes
 
 ## Open questions about the spec
-None.
+- **Should an empty slot also stand for a person's other ids?** Someone who has applied afresh has
+  two ids, and a request covers both. As built, a slot stands for the request only against the ids
+  that it draws on, since no device knows that two ids are one person's. So if just the slot of the
+  old letter leaves a lost laptop, the newer letter stays, and the report shows only the old
+  erasure. The same happens if just the old id's marker leaves. README.md warns of it. Closing the
+  gap would mean sending a person's ids together, which links their applications.
 
 ## Rules that must always hold
 1. An erasure is reported complete only when every device has confirmed it or been wiped, even one
@@ -16,16 +21,15 @@ None.
 5. A marker says nothing about the person. It holds only opaque identifiers.
 6. A fresh application starts clean: the old erasure doesn't touch it, and it revives nothing.
 7. Once every device can be reached, every erasure completes, and every record arrives at every
-   device in service, unless it was wiped before it reached one.
+   device in service, unless every copy of it was wiped.
 8. Only a retired device is wiped, and it never holds a record again, whatever is delayed, replayed
    or crashed.
-9. A script without `join`, `retire` or `roster` prints exactly what it did before they were added,
-   down to its packet counts and the faults that a seed gives.
-10. If, after `settle`, every device that a roster shows in service can be reached, they all have
-    the same records and markers, and none is waiting for another.
-11. `reapply` changes no record that was already there, and never files one that's already erased.
-12. If an empty slot reaches a device that stays in service, every request that it stands for
+9. If, after `settle`, every device that a roster shows in service can be reached, they all have the
+   same records and markers, and none is waiting for another.
+10. `reapply` changes no record that was already there, and never files one that's already erased.
+11. If an empty slot reaches a device that stays in service, every request that it stands for
     survives.
+12. A wiped device still passes on all that it knew when it was wiped.
 
 ## Other rules
 - A candidate is given a random id on applying, and quotes it in each letter and in the request to
@@ -59,7 +63,7 @@ None.
 - A record travels only from its author, until that's retired, and then from any device that has it
   and has heard. Markers, confirmations and news of devices are passed on by anyone, and are still
   sent to retired devices.
-- A wiped device passes on all that it knows to each device that isn't wiped, even one that joins
+- A wiped device passes on what it knows to each device that isn't wiped, even one that joins
   later. Once it's known to be wiped, it's sent only news of devices, so it relays no later request.
 - A new device is sent only the markers that its sponsor hadn't acknowledged. Its confirmations
   aren't sent round where the others can work them out from its sponsor's.

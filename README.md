@@ -71,20 +71,34 @@ to be forgotten, a candidate can only start clean with `apply`.
 
 At first only DEVICE and any NEW know of a `join` or a `retire`, and the news travels as markers do.
 A retired device works as before until it hears. Then it's wiped, which counts as confirming every
-erasure, and it does nothing more but pass on news. The others pass on the records of its that they
-have. A report that's waiting only for retired devices says `closed, but not confirmed by ben
-(retired)`. That can still become complete, or incomplete again if a device that ben set up turns
-up.
+erasure, and it does nothing more but pass on what it knows. It isn't told of later requests. The
+others pass on the records of its that they have. A report that's waiting only for retired devices
+says `closed, but not confirmed by ben (retired)`. That can still become complete, or incomplete
+again if a device that ben set up turns up.
+
+## Before you retire a laptop
+- **A retired laptop's own `retire` and `join` count until it hears.** Whoever has a lost laptop can
+  retire all the others, which wipes them. Or they can set up a new one, which is in service and
+  gets new letters.
+- **Retiring can lose letters.** A wipe doesn't wait for the laptop's queues to empty, and nothing
+  warns you. A record whose every copy is wiped is gone for good. So if you can, `settle` with the
+  laptop and the others online before you retire it.
+- **A request can be lost with a laptop.** If neither its marker nor an empty slot that stands for it
+  gets out, the others keep the letters, and no report says that anything is missing. If the person
+  has had several ids, that goes for each, so a report can show an earlier erasure of theirs as
+  complete or closed while a newer letter can still be read. Take such a request again, on another
+  laptop.
 
 ## How it works
 Each passage names its sources, and carries the ids of all the candidates behind them, so a device
 can judge a late one without having seen those sources (src/drafts.stet). A device saves a marker,
 scrubs its store, scrubs its queues and only then confirms, and it passes on the markers and
-confirmations that it hears (src/node.stet). Every packet carries its sender's roster
-(src/roster.stet), so a confirmation never arrives before news of the devices that were set up
-before it. Any that were set up afterward started clean (src/origins.stet). src/cluster.stet joins
-the devices, and has the claims about them all, and src/lineage.stet says what they mean by
-"derived". src/simulator.stet chooses the faults.
+confirmations that it hears (src/node.stet). An index finds the passages to scrub (src/index.stet).
+Every packet carries its sender's roster (src/roster.stet), so a confirmation never arrives before
+news of the devices that were set up before it. Any that were set up afterward started clean
+(src/origins.stet), and with all that their sponsors knew, so old markers aren't sent again
+(src/news.stet). src/cluster.stet joins the devices, and has the claims about them all, and
+src/lineage.stet says what they mean by "derived". src/simulator.stet chooses the faults.
 
 ## What's proved, and what's only tested
 These are proved for any number of devices, and any order of delays, losses, replays, crashes,
@@ -126,12 +140,18 @@ Sharing and retiring:
 - Only a wipe takes a record out of a store, and only a device that another has retired is wiped.
   It never holds a record again, stored or queued.
 - A device queues and sends no records to one that it knows is retired.
-- If `settle` ends and every device can be reached, each knows that every erasure is complete. Each
-  that isn't wiped has every record, except that those written on a wiped device may be lost.
+- An empty slot that's sent stands for each request that its sender has heard of against an id that
+  it draws on, and for no other. A device that it reaches, unless that's wiped, keeps those requests
+  for good, and has a marker for each once it knows of any retirement.
+- If `settle` ends and every device can be reached, each that isn't wiped knows that every erasure
+  is complete. It has every record, except that those written on a wiped device may be lost.
+- If `settle` ends, a wiped device has passed on its requests, confirmations and news of devices to
+  each unwiped one that has heard of it, if both can be reached.
 - If `settle` ends and the devices that a roster shows in service can all be reached, those have the
   same markers and a copy of the same records, and none is waiting for another.
 - Once a device has stopped sending a marker to another, only a new confirmation makes it start
-  again. A crash doesn't.
+  again. A crash doesn't, and nor does hearing of a join or a retirement.
+- A device sends no markers to one that it knows is wiped, except in answer to that one's own.
 
 The proofs begin once the script's names have been turned into ids, and end before anything is
 printed. They don't show that anything makes progress. These are only tested:
@@ -150,6 +170,8 @@ printed. They don't show that anything makes progress. These are only tested:
   words were
 - that the simulator really delays, reorders, loses and replays packets, and that its crashes lose
   what's in memory
+- what it costs: that a request takes no longer in a large store, and that replacing a laptop sends
+  no old markers at all
 - reading scripts, and their mistakes, and the lines that `report`, `roster` and `show` print
 
 It isn't proved that the program never panics. Lookups are checked at run time, and so are the rules

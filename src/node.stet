@@ -67,6 +67,7 @@ pub type Node {
   pub readonly overheard: Set<CandidateId> = Set(),
   pub readonly confirmations: Set<Confirmation> = Set(),
   // For each device on the roster, the erasures about which it may know less than this one does.
+  // They're never sent to a wiped one.
   untold: List<Set<CandidateId>>,
   // And whether it may know less of the devices.
   is_roster_untold: List<Bool>,
