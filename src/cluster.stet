@@ -387,7 +387,6 @@ proof fn quiet_means_passed_on(cluster: Cluster, device: DeviceId, peer: DeviceI
       knows_as_much(other, node, cluster.origins, candidate)
     } by {
       prove news.counts_told(node, cluster.origins, candidate, peer)
-      unfold told_peers_know(cluster.nodes, cluster.origins)
     }
 
     prove every confirmation in node.confirmations { other.confirmations.has(confirmation) } by {
@@ -423,8 +422,6 @@ pub proof fn wiped_device_passes_on(cluster: Cluster, device: DeviceId, peer: De
 
   claim cluster.has_taken_over(peer, device)
 
-  prove cluster.nodes[device].roster.includes(cluster.nodes[peer].roster)
-
   quiet_means_passed_on(cluster, device, peer)
 }
 
@@ -442,7 +439,7 @@ proof fn first_unwiped_hears(cluster: Cluster, first: DeviceId, device: DeviceId
 
   claim has_news_of(cluster.nodes[first], cluster.nodes[device])
 
-  prove cluster.nodes[device].roster.knows(next) by { unfold are_in_order(cluster.origins) }
+  prove cluster.nodes[device].roster.knows(next)
 
   if cluster.nodes[device].roster.standing_of(next) == :wiped {
     first_unwiped_hears(cluster, first, device, next + 1)
@@ -609,7 +606,6 @@ proof fn quiet_peer_has_caught_up(
   quiet_rosters_agree(cluster, viewer, peer)
   node = cluster.nodes[device]
   other = cluster.nodes[peer]
-  prove cluster.is_quiet(device, peer) and cluster.is_quiet(peer, device)
   prove node.roster.knows(peer) and other.roster.knows(device) and not other.is_wiped()
   quiet_means_passed_on(cluster, device, peer)
   quiet_means_passed_on(cluster, peer, device)

@@ -159,8 +159,6 @@ pub proof fn new_packet_is_backed(packet: Packet, nodes: [Node], origins: [Origi
   } by {
     stands_in_for_no_other(nodes[packet.from], origins, device)
   }
-
-  unfold is_backed(packet, nodes, origins)
 }
 
 // Whether these are the same devices, of which just one has changed.
@@ -215,13 +213,6 @@ proof fn change_loses_no_news(before: [Node], after: [Node], origins: [Origin], 
   prove told_peers_know(after, origins) by {
     unfold told_peers_know(before, origins)
     unfold told_peers_know(after, origins)
-  }
-
-  prove every packet: Packet {
-    if is_backed(packet, before, origins) { is_backed(packet, after, origins) }
-  } by {
-    unfold is_backed(packet, before, origins)
-    unfold is_backed(packet, after, origins)
   }
 }
 
@@ -287,9 +278,6 @@ proof fn covered_peer_knows(
   claim knows_as_much(nodes[peer], node, origins, candidate)
 
   stand_ins_compose(packet.roster, node.roster, origins, peer)
-  prove knows_what_it_says(nodes[peer], packet, origins) by {
-    unfold is_backed(packet, nodes, origins)
-  }
 
   prove every device: DeviceId {
     if counts_confirmed(node, origins, candidate, device) {
@@ -375,7 +363,6 @@ proof fn hearing_changes_no_count(
   claim counts_told(after, origins, candidate, device)
     == counts_told(before, origins, candidate, device)
 
-  unfold has_inherited(after.confirmations, before.confirmations, after.roster, before.roster)
   if origins[device].sponsor is some(sponsor) {
     hearing_changes_no_count(before, after, origins, candidate, sponsor)
   }
@@ -438,9 +425,6 @@ proof fn newcomer_has_its_sponsors_stand_in(
       stand_in(roster, origins, device)
         == stand_in(roster, old_origins, earlier_self(device, sponsor, old_origins.size))
     }
-  } by {
-    earlier = earlier_self(device, sponsor, old_origins.size)
-    stand_in_is_kept(roster, roster, old_origins, origins, earlier)
   }
 }
 
@@ -611,8 +595,6 @@ proof fn join_keeps_peer_told(
   earlier_peer = earlier_self(peer, sponsor, before.size)
   prove if counts_told(was, old_origins, candidate, earlier_peer) {
     knows_as_much(before[earlier_peer], was, old_origins, candidate)
-  } by {
-    unfold told_peers_know(before, old_origins)
   }
 }
 
@@ -641,8 +623,6 @@ pub proof fn join_keeps_peers_told(
       join_keeps_peer_told(before, after, old_origins, origins, sponsor, device, peer, candidate)
     }
   }
-
-  unfold told_peers_know(after, origins)
 }
 
 pub proof fn join_keeps_packet_backed(
