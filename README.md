@@ -83,11 +83,11 @@ again if a device that ben set up turns up.
 - **Retiring can lose letters.** A wipe doesn't wait for the laptop's queues to empty, and nothing
   warns you. A record whose every copy is wiped is gone for good. So if you can, `settle` with the
   laptop and the others online before you retire it.
-- **A request can be lost with a laptop.** If neither its marker nor an empty slot that stands for it
-  gets out, the others keep the letters, and no report says that anything is missing. If the person
-  has had several ids, that goes for each, so a report can show an earlier erasure of theirs as
-  complete or closed while a newer letter can still be read. Take such a request again, on another
-  laptop.
+- **A request can be lost with a laptop.** If neither its marker nor an empty slot that stands for
+  it gets out, the others keep the letters, and no report says that anything is missing. If the
+  person has had several ids, that goes for each, so a report can show an earlier erasure of theirs
+  as complete or closed while a newer letter can still be read. Take such a request again, on
+  another laptop.
 
 ## How it works
 Each passage names its sources, and carries the ids of all the candidates behind them, so a device
@@ -151,7 +151,7 @@ Sharing and retiring:
   same markers and a copy of the same records, and none is waiting for another.
 - Once a device has stopped sending a marker to another, only a new confirmation makes it start
   again. A crash doesn't, and nor does hearing of a join or a retirement.
-- A device sends no markers to one that it knows is wiped, except in answer to that one's own.
+- Apart from acknowledgments, a device sends only news of devices to one that it knows is wiped.
 
 The proofs begin once the script's names have been turned into ids, and end before anything is
 printed. They don't show that anything makes progress. These are only tested:
@@ -171,7 +171,7 @@ printed. They don't show that anything makes progress. These are only tested:
 - that the simulator really delays, reorders, loses and replays packets, and that its crashes lose
   what's in memory
 - what it costs: that a request takes no longer in a large store, and that replacing a laptop sends
-  no old markers at all
+  no marker that the others have already acknowledged
 - reading scripts, and their mistakes, and the lines that `report`, `roster` and `show` print
 
 It isn't proved that the program never panics. Lookups are checked at run time, and so are the rules

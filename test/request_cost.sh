@@ -1,6 +1,6 @@
 #!/bin/sh
 # Checks that what a request costs doesn't depend on how much else the devices hold, whatever form
-# that takes. It compares runs of the built program, $PROGRAM, so the machine's speed doesn't matter.
+# that takes. It compares runs of the built program, $PROGRAM, so it suits a machine of any speed.
 set -eu
 
 # Prints the hundredths of a second that it takes to file this many candidates' records in this
