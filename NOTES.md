@@ -1,13 +1,5 @@
 # Notes
 
-## Open questions about the spec
-- **Should an empty slot also stand for a person's other ids?** Someone who has applied afresh has
-  two ids, and a request covers both. As built, a slot stands for the request only against the ids
-  that it draws on, since no device knows that two ids are one person's. So if just the slot of the
-  old letter leaves a lost laptop, the newer letter stays, and the report shows only the old
-  erasure. The same happens if just the old id's marker leaves. README.md warns of it. Closing the
-  gap would mean sending a person's ids together, which links their applications.
-
 ## Rules that must always hold
 1. An erasure is reported complete only when every device has confirmed it or been wiped, even one
    that the reporter hasn't heard of. Once a device reports it complete, it stays so there, whoever
@@ -32,62 +24,68 @@
 12. A wiped device still passes on all that it knew when it was wiped.
 
 ## Other rules
+### Candidates and their ids
 - A candidate is given a random id on applying, and quotes it in each letter and in the request to
-  be forgotten. Devices never match names, so text about a candidate that names none of their
-  records as a source isn't erased: a note on Bob's letter that says "Ada is better" outlives her.
+  be forgotten. They keep that id, however often they apply, until they ask. A request covers every
+  id that they've had, with a marker for each, and any device can take it.
 - In a script, the same person is whoever has exactly the same name. So `Ada` and `ada` need a
   request each, and two people who are both `ada` are erased together.
-- A note on a whole shortlist cites the entries that can still be read on that device, or all of
-  them if none can. So it's kept if it's written after the sweep, whatever it says of Ada.
-- A shortlist entry draws on exactly one candidate, or is refused. Notes and replies may draw on
-  several, and go when any one does. One person's old and fresh applications count as two here.
-- Devices are honest, and packets private. A device believes the news that another passes on.
-  Packets that were already sent aren't on any device, and are scrubbed whenever they arrive.
-- An erased passage stays as an empty slot, with its kind, its author, its sources and its opaque
-  ids, even if those link an old application to a fresh one. Markers are kept for good.
-- A candidate who applies twice has one id until they ask to be forgotten. A request covers every id
-  that they've had, with a marker for each, and any device can take it.
-- A `letter` after the request, with no fresh application, is under the old id, and is erased. So is
-  a note that draws on both the old application and the fresh one.
+- A `letter` after the request, with no fresh application, is under the old id, and is erased.
 - What `reapply` files is derived from the same candidate as its letter, though it names no source.
   It's never a fresh application, so it doesn't change the id that a later `letter` goes under.
-- The LETTER of `reapply` is a record's plain name, so `cv#1` and `cv,cv2` name no record.
-- An empty slot stands for every request that its sender had heard of, by a marker or another slot,
-  against any id that it draws on. A device takes those as markers once it knows of any retirement.
-  A request that left no trace at all is lost with the laptop, and has to be made again.
-- A device can only cite records that have reached it.
-- What's written from an erased source is stored as already erased, with no error. Only `reapply`
-  refuses one.
+
+### Writing
+- A device can only cite records that have reached it. Records are never edited.
+- A shortlist entry draws on exactly one candidate, or is refused. Notes and replies may draw on
+  several, and go when any one does. One person's old and fresh applications count as two here.
+- Citing a whole shortlist cites the entries that can still be read on that device, or all of them
+  if none can. So a note on it is kept if it's written after the sweep, whatever it says of Ada.
 - A reply quotes its sources' own lines, and not what they quoted. A source that's cited twice is
-  quoted twice. Records are never edited.
+  quoted twice.
+- A reply, a note or an entry that's written from an erased source is stored as already erased, with
+  no mistake.
+- The LETTER of `reapply` is a record's plain name, so `cv#1` and `cv,cv2` name no record.
+
+### Empty slots
+- An empty slot keeps its kind, its author, its sources and its opaque ids, even if those link an
+  old application to a fresh one. Markers are kept for good.
+- An empty slot stands for every request that its sender had heard of, by a marker or another slot,
+  against the ids that it draws on. It stands for no other id, even of the same person, because
+  sending a person's ids together would link their applications. A device takes those requests as
+  markers once it knows of any retirement.
+
+### What's sent to whom
+- Markers, confirmations and news of devices are passed on by anyone, even to retired devices. Any
+  packet brings all that its sender knew of devices, so a retired device can hear from any.
 - A record travels only from its author, until that's retired, and then from any device that has it
-  and has heard. Markers, confirmations and news of devices are passed on by anyone, and are still
-  sent to retired devices.
-- A wiped device passes on what it knows to each device that isn't wiped, even one that joins
-  later. Once it's known to be wiped, it's sent only news of devices, so it relays no later request.
+  and has heard. Such a device queues it for each device in service, even one that may have it
+  already, but not for the one that it has just come from.
+- A new device starts with nothing queued but a copy of what its sponsor still has queued of retired
+  devices' records. Its sponsor queues no old record for it. Every other device, on hearing of it,
+  queues all its own records and those of retired devices, since it can't tell which it was given.
 - A new device is sent only the markers that its sponsor hadn't acknowledged. Its confirmations
   aren't sent round where the others can work them out from its sponsor's.
-- A device that hears of a new one queues all its own records for it, and those of retired devices,
-  since it can't tell which the new one was given. The device that set it up queues none of them.
-- A device that passes on a retired one's record queues it for each device in service, even one that
-  may have it already, but not for the one that it has just come from.
-- A new device takes over, from the one that set it up, a copy of what's still queued of retired
-  devices' records. It starts with no other record queued.
-- Any packet brings all that its sender knew of devices, so a retired device can hear from any.
-- A retired device that hasn't heard can still set up devices and retire others, and that counts.
-- A closed erasure stays closed when a device that has confirmed it sets up another.
-- A wiped device can still be shown, taken offline, crashed and brought back. If it's told to do
-  anything else while it's crashed too, the mistake says both.
-- A report has only what its device knows. It can be complete before the empty slot of a late note
-  arrives there to be listed, and two devices can differ for a while. But a request's markers travel
-  apart, so a report lists any earlier id of the same person that hasn't reached it as incomplete.
-  It says nothing of a later request that it hasn't heard of.
+- A wiped device passes on what it knows to each device that isn't wiped, even one that joins
+  later. Once it's known to be wiped, it's sent only news of devices, so it relays no later request.
+
+### What's printed
+- A report has only what its device knows, so two devices can differ for a while. It can be complete
+  before the empty slot of a late note arrives there to be listed. A request's markers travel apart,
+  so a report lists any earlier id of the same person that hasn't reached it as incomplete. It says
+  nothing of a later request that it hasn't heard of.
 - A passage that draws on several candidates is listed in a report under each one whose marker the
-  device has. `show` prints what's on the disk, including text that the sweep hasn't reached yet.
-  It prints a line break as ` / `, and a tab or another control character as U+FFFD.
-- A crash comes between writes to the disk, and never tears one. A crashed device can't write, take
-  a request or report, but `show` still reads its disk. A random crash lasts one tick.
+  device has.
+- A closed erasure stays closed when a device that has confirmed it sets up another.
+- `show` prints what's on the disk, including text that the sweep hasn't reached yet. It prints a
+  line break as ` / `, and a tab or another control character as U+FFFD.
+- A mistake stops the script at that line, and what was printed before it stands.
+
+### The simulated world
+- Packets are private, and a device believes the news that another passes on.
 - A packet for an offline or crashed device is lost, and is sent again once that device is back.
   `settle` goes on while a packet is due in the next tick. One that's delayed for longer can arrive
   afterward.
-- A mistake stops the script at that line, and what was printed before it stands.
+- A crashed device can't write, take a request or report, but `show` still reads its disk. A random
+  crash lasts one tick.
+- A wiped device can still be shown, taken offline, crashed and brought back. If it's told to do
+  anything else while it's crashed too, the mistake says both.
