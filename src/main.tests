@@ -127,8 +127,8 @@ test "a script can be a file, or empty" with scenarios {
   with_tool(() => {
     expect run_command("story") == CommandResult { stdout: "a holds 0 records\n" }
     expect run_command("", input: "") == CommandResult {}
-    expect run_command("x")
-      == CommandResult { exit_code: 2, stderr: "forget: \"x\": no such file or folder\n" }
+    expect run_command("missing.txt")
+      == CommandResult { exit_code: 2, stderr: "forget: \"missing.txt\": no such file or folder\n" }
   })
 }
 
@@ -1349,4 +1349,160 @@ test "a fresh application revives no old letter, and its own can be used again" 
       letter cv2: [erased]
       letter more: "And also"
     """)
+}
+
+test "a report lists erasures and passages in the order that they reached its device"
+    with scenarios {
+  script = """
+    devices office ben
+    apply office cv ada A
+    apply office bob-cv bob B
+    settle
+    offline ben
+    note ben both bob-cv,cv,cv N
+    shortlist office final cv X bob-cv Y cv Z
+    online ben
+    settle
+    forget office bob
+    forget office ada
+    settle
+    join ben dan
+    report office
+    report dan
+    """
+
+  expect_output(script, """
+    office knows of 2 erasures
+      marker {second_id} (bob): complete, confirmed by every device
+        erased letter bob-cv
+        erased shortlist final#2
+        erased note both
+      marker {first_id} (ada): complete, confirmed by every device
+        erased letter cv
+        erased shortlist final#1
+        erased shortlist final#3
+        erased note both
+    dan knows of 2 erasures
+      marker {second_id} (bob): complete, confirmed by every device
+        erased letter bob-cv
+        erased note both
+        erased shortlist final#2
+      marker {first_id} (ada): complete, confirmed by every device
+        erased letter cv
+        erased note both
+        erased shortlist final#1
+        erased shortlist final#3
+    """)
+}
+
+test "a crash before the sweep keeps the request, and a late note is erased at once"
+    with scenarios {
+  script = """
+    devices office ben
+    apply office cv ada A
+    settle
+    offline office
+    forget office ada
+    note office late cv N
+    report office
+    crash office
+    settle
+    show office
+    restart office
+    settle
+    report office
+    """
+
+  expect_output(script, """
+    office knows of 1 erasure
+      marker {first_id} (ada): incomplete, waiting for office, ben
+        erased note late
+    office (crashed) holds 2 records
+      letter cv: "A"
+      note late from cv: [erased]
+      queued for ben:
+        note late from cv: [erased]
+    office knows of 1 erasure
+      marker {first_id} (ada): incomplete, waiting for ben
+        erased letter cv
+        erased note late
+    """)
+}
+
+test "what's written after an erasure is kept, unless it's under the old id" with scenarios {
+  script = """
+    devices office
+    apply office cv ada A
+    apply office bob-cv bob $'One\\nTwo'
+    shortlist office final cv X bob-cv Y
+    forget office ada
+    settle
+    note office rest final N
+    letter office more ada M
+    apply office fresh ada F
+    reply office invite bob-cv,fresh R
+    show office
+    """
+
+  expect_output(script, """
+    office holds 7 records
+      letter cv: [erased]
+      letter bob-cv: "One / Two"
+      shortlist final#1 from cv: [erased]
+      shortlist final#2 from bob-cv: "Y"
+      note rest from final#2: "N"
+      letter more: [erased]
+      letter fresh: "F"
+      reply invite from bob-cv,fresh: "> One / > Two / > F / R"
+    """)
+}
+
+test "a request doesn't reach a device by way of a wiped one" with scenarios {
+  script = """
+    devices office ben cleo
+    apply office cv ada A
+    settle
+    retire office ben
+    settle
+    offline cleo
+    forget office ada
+    settle
+    offline office
+    online cleo
+    settle
+    report cleo
+    show cleo
+    online office
+    settle
+    report cleo
+    """
+
+  expect_output(script, """
+    cleo knows of 0 erasures
+    cleo holds 1 record
+      letter cv: "A"
+    cleo knows of 1 erasure
+      marker {first_id} (ada): complete, confirmed by every device
+        erased letter cv
+    """)
+}
+
+test "a mistake stops a script in a file, and what it printed before stands" with scenarios {
+  script = """
+    devices office
+    apply office cv ada A
+    apply office bob-cv bob B
+    roster office
+    shortlist office final cv X cv,bob-cv Y
+    show office
+    """
+
+  with_tool(() => {
+    scenarios.write_file("story.txt", script)
+    expect run_command("story.txt") == CommandResult {
+      exit_code: 1,
+      stdout: "office knows of 1 device\n  office: in service\n",
+      stderr: "forget: line 5: entry 2 draws on more than one candidate\n",
+    }
+  })
 }
