@@ -2,13 +2,12 @@
 // its claims hold for any delay, loss, replay or crash that a caller can come up with.
 import ./drafts { Draft }
 import ./lineage { has_derived_text, is_derived, is_true_copy }
+import ./messages { Confirmation, Message, Packet }
 import ./news { is_backed, knows_as_much, told_peers_know }
-import ./node { Confirmation, Message, Node, Status }
+import ./node { Node, Status }
 import ./origins { Origin, accounts_for, are_in_order, matches_origins, started_clean }
 import ./records { CandidateId, DeviceId, Record, RecordId, Source }
 import ./roster { Roster }
-
-pub data Packet { from: DeviceId, to: DeviceId, roster: Frozen<Roster>, message: Message }
 
 // A packet's position among those that were sent. One that's sent again keeps its position.
 pub type PacketId = Size

@@ -2,8 +2,8 @@
 // of everything and no network. The model finds what's derived from whom by following sources back
 // to the letters, and never looks at the candidates that a passage carries.
 import random
-import ./cluster { Packet }
 import ./drafts { Citation, Draft, Writing }
+import ./messages { Packet }
 import ./node { Node }
 import ./records { Body, CandidateId, DeviceId, Record, RecordId, Source }
 import ./simulator { Condition, Faults, Simulator }

@@ -1,8 +1,8 @@
 // What it means for a device to know as much as another of an erasure, for proofs. Nobody sends
 // what a new device inherits from its sponsor, so this counts what each device will work out when
 // it hears of those that it's missing. The lemmas show that no news is lost that way.
-import ./cluster { Packet }
-import ./node { Confirmation, Node, has_inherited }
+import ./messages { Confirmation, Packet }
+import ./node { Node, has_inherited }
 import ./origins { Origin, are_in_order, matches_origins }
 import ./records { CandidateId, DeviceId }
 import ./roster { Roster }

@@ -1,6 +1,7 @@
 // Who set up whom, for proofs. No device knows all of this, and the lemmas here show that what each
 // does know is enough: any device that it's missing started with the marker, and so started clean.
-import ./node { Confirmation, has_inherited, is_inherited }
+import ./messages { Confirmation }
+import ./node { has_inherited, is_inherited }
 import ./records { CandidateId, DeviceId }
 import ./roster { Roster }
 

@@ -1,7 +1,8 @@
 // Plays random scripts, so that the ids are those that the command gives out, and compares what it
 // prints with a model. The model has no ids, and knows people and records by their names.
 import shlex
-import ./cluster { Cluster, Packet }
+import ./cluster { Cluster }
+import ./messages { Packet }
 
 const devices: List<Text> = ["office", "ana", "ben"]
 const people: List<Text> = ["ada", "bob"]

@@ -1,3 +1,5 @@
+import ./messages { Packet }
+
 const ada = CandidateId(1)
 
 fn three_devices(seed: Int = 1) -> Simulator { Simulator(3, random.new(seed)) }
@@ -253,7 +255,7 @@ fn Simulator.replace_one(edit self, edit rng: random.Rng) {
   @retire(working.first_where(device => device != retiree) else panic("two are working"), retiree)
 }
 
-fn Simulator.markers_from(self, first: PacketId) -> List<cluster.Packet> {
+fn Simulator.markers_from(self, first: PacketId) -> List<Packet> {
   @cluster.packets.keys()[first..].filter(packet => packet.message is :marker(_))
 }
 
