@@ -1,5 +1,7 @@
 // All the devices, and every packet that they've ever sent. It has no say in what happens when, so
 // its claims hold for any delay, loss, replay or crash that a caller can come up with.
+part cluster/copies, cluster/silence
+
 import ./drafts { Draft }
 import ./lineage { has_derived_text, is_derived, is_true_copy }
 import ./messages { Confirmation, Message, Packet }
@@ -197,11 +199,6 @@ spec fn has_true_standings(roster: Roster, nodes: [Node], retirees: [DeviceId]) 
   }
 }
 
-// Whether the device has stored the record, or has no more use for it.
-spec fn has_had(nodes: [Node], device: Int, id: RecordId) -> Bool {
-  nodes.get(device) is some(node) and (node.is_wiped() or node.store.records.has(id))
-}
-
 spec fn was_given(nodes: [Node], confirmation: Confirmation) -> Bool {
   confirmation.device < nodes.size and nodes[confirmation.device].confirmations.has(confirmation)
 }
@@ -210,79 +207,6 @@ spec fn is_truthful(nodes: [Node], message: Message) -> Bool {
   every confirmation: Confirmation {
     if message.reports(confirmation) { was_given(nodes, confirmation) }
   }
-}
-
-spec fn holds_true_copies(node: Node, history: [Record], requests: [CandidateId]) -> Bool {
-  is_store_true = every _, record in node.store.records { is_true_copy(record, history, requests) }
-  is_store_true and every queue in node.queues {
-    every _, record in queue.records { is_true_copy(record, history, requests) }
-  }
-}
-
-proof fn queues_follow_the_store(node: Node, history: [Record], requests: [CandidateId]) {
-  require every _, record in node.store.records { is_true_copy(record, history, requests) }
-  require every candidate in node.forgotten { requests.has(candidate) }
-
-  claim holds_true_copies(node, history, requests)
-}
-
-// Whether the device has no text that's derived from the candidate, stored or queued.
-spec fn is_clean(node: Node, candidate: CandidateId, history: [Record]) -> Bool {
-  is_store_clean = every _, record in node.store.records {
-    not has_derived_text(record, candidate, history)
-  }
-
-  is_store_clean and every queue in node.queues {
-    every _, record in queue.records { not has_derived_text(record, candidate, history) }
-  }
-}
-
-proof fn clean_by_ids(
-  node: Node,
-  candidate: CandidateId,
-  history: [Record],
-  requests: [CandidateId],
-) {
-  about is_clean(node, candidate, history), holds_true_copies(node, history, requests)
-
-  require holds_true_copies(node, history, requests) and not node.reveals(candidate)
-
-  claim is_clean(node, candidate, history)
-}
-
-// Whether each copy that has text from someone who was already forgotten had that before, too.
-spec fn adds_nothing_derived(before: Node, after: Node, history: [Record]) -> Bool {
-  every candidate in before.forgotten {
-    stores_nothing = every id, record in after.store.records {
-      if has_derived_text(record, candidate, history) {
-        before.store.records.get(id) is some(earlier)
-          and has_derived_text(earlier, candidate, history)
-      }
-    }
-
-    stores_nothing and every peer, queue in after.queues {
-      every id, record in queue.records {
-        if has_derived_text(record, candidate, history) {
-          before.queues.get(peer) is some(old_queue)
-            and old_queue.records.get(id) is some(earlier)
-            and has_derived_text(earlier, candidate, history)
-        }
-      }
-    }
-  }
-}
-
-proof fn adds_nothing_by_ids(
-  before: Node,
-  after: Node,
-  history: [Record],
-  requests: [CandidateId],
-) {
-  require holds_true_copies(before, history, requests)
-    and holds_true_copies(after, history, requests)
-  require after.adds_no_text_to(before)
-
-  claim adds_nothing_derived(before, after, history)
 }
 
 pub fn Cluster.new(device_count: Size) -> Cluster {
@@ -331,305 +255,6 @@ pub fn Cluster.status(self, device: DeviceId, candidate: CandidateId) -> Status 
   }
 
   @nodes[device].status(candidate)
-}
-
-// Whether the device has nothing left to sweep, nor to send to the peer.
-pub spec fn Cluster.is_quiet(self, device: DeviceId, peer: DeviceId) -> Bool {
-  @nodes.get(device) is some(node)
-    and not node.is_sweeping()
-    and (peer == device or not node.has_messages_for(peer))
-}
-
-// Whether no device has anything left to sweep or to send.
-pub spec fn Cluster.is_idle(self) -> Bool {
-  every device in 0..@nodes.size {
-    every peer in 0..@nodes.size { @is_quiet(device, peer) }
-  }
-}
-
-// Whether every device that isn't wiped has every request's marker, and knows that they have all
-// confirmed it or been wiped. And it has every record whose author isn't wiped.
-pub spec fn Cluster.is_finished(self) -> Bool {
-  every node in @nodes {
-    has_every_record = every record in @history {
-      node.store.records.has(record.id) or @nodes[record.id.author].is_wiped()
-    }
-
-    node.is_wiped()
-      or (has_every_record and every candidate in @requests {
-        node.forgotten.has(candidate) and node.is_complete(candidate) and every other in @nodes {
-          other.is_wiped() or node.confirmations.has(Confirmation { candidate, device: other.id })
-        }
-      })
-  }
-}
-
-// Whether the node has each of the other's markers, and all of its news of devices.
-spec fn has_news_of(node: Node, other: Node) -> Bool {
-  node.roster.includes(other.roster)
-    and every candidate in other.forgotten { node.forgotten.has(candidate) }
-}
-
-// A device, wiped or not, only falls silent to an unwiped one once that has all that it knows.
-proof fn quiet_means_passed_on(cluster: Cluster, device: DeviceId, peer: DeviceId) {
-  require peer < cluster.nodes.size and cluster.is_quiet(device, peer)
-  require cluster.nodes[device].roster.knows(peer)
-  require cluster.nodes[device].roster.standing_of(peer) != :wiped
-
-  spec (node, other) = (cluster.nodes[device], cluster.nodes[peer])
-  claim has_news_of(other, node)
-  claim every confirmation in node.confirmations { other.confirmations.has(confirmation) }
-
-  if peer != device {
-    prove other.roster.includes(node.roster)
-    prove every candidate in node.forgotten {
-      knows_as_much(other, node, cluster.origins, candidate)
-    } by {
-      prove news.counts_told(node, cluster.origins, candidate, peer)
-    }
-
-    prove every confirmation in node.confirmations { other.confirmations.has(confirmation) } by {
-      prove node.roster.knows(confirmation.device) and confirmation.device < cluster.origins.size
-      prove news.counts_confirmed(
-        node, cluster.origins, confirmation.candidate, confirmation.device,
-      )
-      prove news.counts_confirmed(
-        other, cluster.origins, confirmation.candidate, confirmation.device,
-      )
-    }
-  }
-}
-
-// Whether the peer has heard of the device, and hasn't been wiped, so that it's owed all its news.
-pub spec fn Cluster.is_listening(self, peer: DeviceId, device: DeviceId) -> Bool {
-  @nodes.get(peer) is some(other) and not other.is_wiped() and other.roster.knows(device)
-}
-
-// Whether the peer has all that a wiped device knows, of requests, confirmations and devices.
-pub spec fn Cluster.has_taken_over(self, peer: DeviceId, device: DeviceId) -> Bool {
-  @nodes.get(device) is some(node)
-    and @nodes.get(peer) is some(other)
-    and other.roster.includes(node.roster)
-    and (every candidate in node.overheard { other.forgotten.has(candidate) })
-    and every confirmation in node.confirmations { other.confirmations.has(confirmation) }
-}
-
-// A wiped device passes on all that it knows, even to a device that joined after the wipe.
-pub proof fn wiped_device_passes_on(cluster: Cluster, device: DeviceId, peer: DeviceId) {
-  require cluster.is_quiet(device, peer) and cluster.is_quiet(peer, device)
-  require cluster.nodes[device].is_wiped() and cluster.is_listening(peer, device)
-
-  claim cluster.has_taken_over(peer, device)
-
-  quiet_means_passed_on(cluster, device, peer)
-}
-
-// News reaches the first device that isn't wiped, by way of the wiped ones before it, since each of
-// those knows the devices that it set up. `device` knows that all before `next` are wiped.
-proof fn first_unwiped_hears(cluster: Cluster, first: DeviceId, device: DeviceId, next: DeviceId) {
-  require cluster.is_idle() and next <= first < cluster.nodes.size and device < cluster.nodes.size
-  require every earlier in 0..first { cluster.nodes[earlier].is_wiped() }
-  require not cluster.nodes[first].is_wiped()
-  require every earlier: DeviceId {
-    if earlier < next { cluster.nodes[device].roster.standing_of(earlier) == :wiped }
-  }
-
-  decreases first - next
-
-  claim has_news_of(cluster.nodes[first], cluster.nodes[device])
-
-  prove cluster.nodes[device].roster.knows(next)
-
-  if cluster.nodes[device].roster.standing_of(next) == :wiped {
-    first_unwiped_hears(cluster, first, device, next + 1)
-  } else {
-    quiet_means_passed_on(cluster, device, next)
-    if next < first { first_unwiped_hears(cluster, first, next, next + 1) }
-  }
-}
-
-// And the first passes it on to every other that isn't wiped.
-proof fn unwiped_hears(cluster: Cluster, device: DeviceId, other: DeviceId) {
-  require cluster.is_idle() and device < cluster.nodes.size and other < cluster.nodes.size
-  require not cluster.nodes[device].is_wiped()
-
-  claim has_news_of(cluster.nodes[device], cluster.nodes[other])
-
-  if cluster.nodes.find_where(node => not node.is_wiped()) is some(first) {
-    first_unwiped_hears(cluster, first, other, 0)
-    first_unwiped_hears(cluster, first, device, 0)
-    quiet_means_passed_on(cluster, first, device)
-  }
-}
-
-proof fn unwiped_has_caught_up(cluster: Cluster, device: DeviceId, other: DeviceId) {
-  require cluster.is_idle() and device < cluster.nodes.size and other < cluster.nodes.size
-  require not cluster.nodes[device].is_wiped()
-
-  spec (node, peer) = (cluster.nodes[device], cluster.nodes[other])
-  claim every candidate in cluster.requests {
-    node.forgotten.has(candidate)
-      and not node.awaits(candidate, other)
-      and (peer.is_wiped() or node.confirmations.has(Confirmation { candidate, device: other }))
-  }
-
-  claim every record in cluster.history {
-    record.id.author != other or peer.is_wiped() or node.store.records.has(record.id)
-  }
-
-  prove every at, holder in cluster.nodes { has_news_of(node, holder) } by {
-    unwiped_hears(cluster, device, at)
-  }
-
-  if not peer.is_wiped() {
-    unwiped_hears(cluster, other, device)
-    prove cluster.is_quiet(other, device) and cluster.is_quiet(device, other)
-    quiet_means_passed_on(cluster, other, device)
-    prove every record in cluster.history {
-      record.id.author != other or device == other or peer.has_handed_over(device, record.id)
-    }
-  }
-}
-
-// The devices never fall silent with a record or an erasure still owed.
-pub proof fn idle_means_finished(cluster: Cluster) {
-  require cluster.is_idle()
-
-  claim cluster.is_finished()
-
-  prove every device, node in cluster.nodes {
-    every other: DeviceId {
-      if other < cluster.nodes.size and not node.is_wiped() {
-        every candidate in cluster.requests {
-          node.forgotten.has(candidate)
-            and not node.awaits(candidate, other)
-            and (cluster.nodes[other].is_wiped()
-              or node.confirmations.has(Confirmation { candidate, device: other }))
-        }
-      }
-    }
-  } by {
-    if other < cluster.nodes.size and not node.is_wiped() {
-      unwiped_has_caught_up(cluster, device, other)
-    }
-  }
-
-  prove every device, node in cluster.nodes {
-    every record in cluster.history {
-      node.is_wiped()
-        or node.store.records.has(record.id)
-        or cluster.nodes[record.id.author].is_wiped()
-    }
-  } by {
-    if not node.is_wiped() { unwiped_has_caught_up(cluster, device, record.id.author) }
-  }
-}
-
-// Whether the viewer's roster shows the device as in service.
-pub spec fn Cluster.shows_in_service(self, viewer: DeviceId, device: DeviceId) -> Bool {
-  @nodes.get(viewer) is some(node)
-    and node.roster.knows(device)
-    and node.roster.standing_of(device) == :in_service
-}
-
-// Whether the peer has each of the device's records and markers, and isn't keeping it waiting.
-pub spec fn Cluster.has_caught_up(self, peer: DeviceId, device: DeviceId) -> Bool {
-  @nodes.get(device) is some(node)
-    and @nodes.get(peer) is some(other)
-    and (every id, _ in node.store.records { other.store.records.has(id) })
-    and every candidate in node.forgotten {
-      other.forgotten.has(candidate) and not node.awaits(candidate, peer)
-    }
-}
-
-pub spec fn Cluster.is_quiet_in_service(self, viewer: DeviceId) -> Bool {
-  every device: DeviceId {
-    every peer: DeviceId {
-      if @shows_in_service(viewer, device) and @shows_in_service(viewer, peer) {
-        @is_quiet(device, peer)
-      }
-    }
-  }
-}
-
-pub spec fn Cluster.agrees_in_service(self, viewer: DeviceId) -> Bool {
-  every device: DeviceId {
-    every peer: DeviceId {
-      if @shows_in_service(viewer, device) and @shows_in_service(viewer, peer) {
-        @has_caught_up(peer, device)
-      }
-    }
-  }
-}
-
-// The devices that one has in service never fall silent while they differ, whatever has become of
-// the retired ones.
-pub proof fn quiet_means_agreed(cluster: Cluster, viewer: DeviceId) {
-  require cluster.shows_in_service(viewer, viewer) and cluster.is_quiet_in_service(viewer)
-
-  claim cluster.agrees_in_service(viewer)
-
-  prove every device: DeviceId {
-    every peer: DeviceId {
-      if cluster.shows_in_service(viewer, device) and cluster.shows_in_service(viewer, peer) {
-        cluster.has_caught_up(peer, device)
-      }
-    }
-  } by {
-    if cluster.shows_in_service(viewer, device) and cluster.shows_in_service(viewer, peer) {
-      quiet_peer_has_caught_up(cluster, viewer, device, peer)
-    }
-  }
-}
-
-proof fn quiet_rosters_agree(cluster: Cluster, viewer: DeviceId, device: DeviceId) {
-  require cluster.shows_in_service(viewer, viewer) and cluster.shows_in_service(viewer, device)
-  require cluster.is_quiet(viewer, device) and cluster.is_quiet(device, viewer)
-
-  claim cluster.nodes[device].roster.includes(cluster.nodes[viewer].roster)
-  claim cluster.nodes[viewer].roster.includes(cluster.nodes[device].roster)
-}
-
-proof fn quiet_peer_has_caught_up(
-  cluster: Cluster,
-  viewer: DeviceId,
-  device: DeviceId,
-  peer: DeviceId,
-) {
-  require cluster.shows_in_service(viewer, viewer) and cluster.is_quiet_in_service(viewer)
-  require cluster.shows_in_service(viewer, device) and cluster.shows_in_service(viewer, peer)
-
-  claim cluster.has_caught_up(peer, device)
-
-  quiet_rosters_agree(cluster, viewer, device)
-  quiet_rosters_agree(cluster, viewer, peer)
-  node = cluster.nodes[device]
-  other = cluster.nodes[peer]
-  prove node.roster.knows(peer) and other.roster.knows(device) and not other.is_wiped()
-  quiet_means_passed_on(cluster, device, peer)
-  quiet_means_passed_on(cluster, peer, device)
-  prove every candidate in other.forgotten {
-    node.confirmations.has(Confirmation { candidate, device: peer })
-  }
-
-  // A record comes from its author if that's in service, and otherwise from any that has it.
-  prove every id, record in node.store.records { other.store.records.has(id) } by {
-    if cluster.shows_in_service(viewer, id.author) {
-      quiet_rosters_agree(cluster, viewer, id.author)
-      lineage.copy_has_an_original(record, cluster.history, cluster.requests)
-      prove cluster.nodes[id.author].store.records.has(id) and cluster.is_quiet(id.author, peer)
-      prove peer == id.author or cluster.nodes[id.author].has_handed_over(peer, id)
-    } else {
-      prove peer == device or node.has_handed_over(peer, id)
-    }
-  }
-}
-
-spec fn keeps_every_copy(before: Node, after: Node) -> Bool {
-  (every id, record in before.store.records { after.store.records.get(id) == record })
-    and every peer, queue in before.queues {
-      every id, record in queue.records { after.queues[peer].records.get(id) == record }
-    }
 }
 
 pub fn Cluster.write(edit self, device: DeviceId, draft: Draft) -> RecordId {
