@@ -65,7 +65,7 @@ pub type Cluster {
 
   // Nobody is forgotten who didn't ask to be.
   claim every node in @nodes {
-    every candidate in node.overheard { @requests.has(candidate) }
+    every candidate in node.known_requests { @requests.has(candidate) }
   }
   claim every packet in @packets {
     every candidate: CandidateId {
@@ -459,7 +459,7 @@ pub fn Cluster.deliver(edit self, id: PacketId) -> PacketId? {
 
 spec fn has_taken_in(nodes: [Node], packet: Packet) -> Bool {
   nodes.get(packet.to) is some(node) and every candidate: CandidateId {
-    if packet.message.tells_of(candidate) { node.is_wiped() or node.overheard.has(candidate) }
+    if packet.message.tells_of(candidate) { node.is_wiped() or node.known_requests.has(candidate) }
   }
 }
 

@@ -83,7 +83,7 @@ pub spec fn lacks_text_for_a_reason(
   }
 }
 
-spec fn Citation.covers(self, source: Source, store: Shelf) -> Bool {
+spec fn Citation.cites(self, source: Source, store: Shelf) -> Bool {
   record = store.records.get(@record) else return false
   passage = record.passages.get(source.position) else return false
   source.record == @record
@@ -98,7 +98,7 @@ spec fn Citation.covers(self, source: Source, store: Shelf) -> Bool {
 spec fn names_what_was_cited(passage: Passage, writing: Writing, store: Shelf) -> Bool {
   every source: Source {
     passage.sources.has(source)
-      == any citation in writing.citations { citation.covers(source, store) }
+      == any citation in writing.citations { citation.cites(source, store) }
   }
 }
 
@@ -126,7 +126,7 @@ spec fn are_own_words_of(quotations: [Text], sources: [Source], store: Shelf) ->
 // erase every later note on the others.
 fn sources_of(store: Shelf, citation: Citation) -> List<Source> {
   claim if succeeds {
-    every source: Source { result.has(source) == citation.covers(source, store) }
+    every source: Source { result.has(source) == citation.cites(source, store) }
   }
 
   record = store.records.get(citation.record) else fail Refusal.missing_source(citation)
@@ -137,7 +137,7 @@ fn sources_of(store: Shelf, citation: Citation) -> List<Source> {
 
   all = List.filled_by(record.passages.size, at => Source { record: citation.record, position: at })
   prove every source: Source {
-    if citation.covers(source, store) { all[source.position] == source }
+    if citation.cites(source, store) { all[source.position] == source }
   }
 
   readable = all.filter(source => record.passages[source.position].text is not none)
@@ -147,7 +147,7 @@ fn sources_of(store: Shelf, citation: Citation) -> List<Source> {
 fn cited_sources(store: Shelf, citations: [Citation]) -> List<Source> {
   claim if succeeds {
     every source: Source {
-      result.has(source) == any citation in citations { citation.covers(source, store) }
+      result.has(source) == any citation in citations { citation.cites(source, store) }
     }
   }
 

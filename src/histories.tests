@@ -43,14 +43,14 @@ fn History.new(seed: u64) -> History {
 
 fn History.device_count(self) -> Size { @simulator.conditions.size }
 
-fn History.origins(self, passage: Written) -> Set<CandidateId> {
+fn History.candidates_behind(self, passage: Written) -> Set<CandidateId> {
   if passage.letter_from is some(candidate) { return Set.of([candidate]) }
-  var origins = Set<CandidateId>()
+  var candidates = Set<CandidateId>()
   for source in passage.sources {
-    origins.add_all(@origins(@written[source.record][source.position]))
+    candidates.add_all(@candidates_behind(@written[source.record][source.position]))
   }
 
-  origins
+  candidates
 }
 
 // Cites one or two things that the device has, and says what the model expects to come of it.
@@ -100,7 +100,7 @@ fn History.copy_letter(edit self, device: DeviceId) {
 
   if letters.is_empty() { return }
   letter = letters[@rng.below(letters.size)]
-  if @origins(@written[letter][0]).has_any(@simulator.cluster.nodes[device].forgotten) {
+  if @candidates_behind(@written[letter][0]).has_any(@simulator.cluster.nodes[device].forgotten) {
     expect @simulator.write(device, :copy_of(letter)) fails drafts.Refusal.erased_letter(_)
   } else {
     @write(device, :copy_of(letter), @written[letter])
@@ -111,7 +111,7 @@ fn History.write_shortlist(edit self, device: DeviceId) {
   var entries = List<Writing>(), passages = List<Written>()
   for _ in 0..3 {
     (writing, written) = @pick_writing(device, false)
-    if @origins(written).size == 1 {
+    if @candidates_behind(written).size == 1 {
       entries.push(writing)
       passages.push(written)
     } else {
@@ -152,9 +152,9 @@ fn History.check_passed_on(self, wiped: Node) {
   for node in @simulator.cluster.nodes {
     are_in_touch = [node.id, wiped.id].all(device => @simulator.conditions[device] == Condition {})
     if node.is_wiped() or not node.roster.knows(wiped.id) or not are_in_touch { continue }
-    expect node.forgotten.has_all(wiped.overheard)
+    expect node.forgotten.has_all(wiped.known_requests)
     expect node.confirmations.has_all(wiped.confirmations)
-    expect node.roster.covers(wiped.roster)
+    expect node.roster.is_up_to_date_with(wiped.roster)
   }
 }
 
@@ -232,10 +232,10 @@ fn History.check_copy(self, record: Record, gone: Set<CandidateId>) {
   expect record.passages.size == @written[record.id].size
   for position, written in @written[record.id] {
     passage = record.passages[position]
-    origins = @origins(written)
+    candidates = @candidates_behind(written)
     expect passage.sources == written.sources
-    if origins.has_any(gone) { expect passage.text is none }
-    if not origins.has_any(@asked) { expect passage.text == written.text }
+    if candidates.has_any(gone) { expect passage.text is none }
+    if not candidates.has_any(@asked) { expect passage.text == written.text }
   }
 }
 

@@ -11,7 +11,7 @@ pub spec fn Index.lists(self, candidate: CandidateId, place: Source) -> Bool {
 }
 
 // Whether each of the record's passages is listed under every candidate that it draws on.
-pub spec fn Index.covers(self, record: Record) -> Bool {
+pub spec fn Index.lists_all_of(self, record: Record) -> Bool {
   every position, passage in record.passages {
     every candidate in passage.candidates {
       @lists(candidate, Source { record: record.id, position })
@@ -28,7 +28,7 @@ pub spec fn Index.includes(self, other: Index) -> Bool {
 }
 
 pub fn Index.add(edit self, record: Record) {
-  claim @covers(record) and @includes(old self)
+  claim @lists_all_of(record) and @includes(old self)
 
   for position, passage in record.passages {
     @list_under(passage.candidates, Source { record: record.id, position })

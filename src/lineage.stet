@@ -27,7 +27,7 @@ pub spec fn has_derived_text(record: Record, candidate: CandidateId, history: [R
 }
 
 // Whether each passage carries the ids of just those candidates that it's derived from.
-spec fn carries_its_origins(record: Record, history: [Record]) -> Bool {
+spec fn carries_its_candidates(record: Record, history: [Record]) -> Bool {
   every position, passage in record.passages {
     every candidate: CandidateId {
       passage.candidates.has(candidate)
@@ -52,7 +52,7 @@ spec fn is_intact(record: Record, history: [Record], requests: [CandidateId]) ->
 pub spec fn is_true_copy(record: Record, history: [Record], requests: [CandidateId]) -> Bool {
   opaque
 
-  carries_its_origins(record, history) and is_intact(record, history, requests)
+  carries_its_candidates(record, history) and is_intact(record, history, requests)
 }
 
 // A device that goes by the ids finds all that's derived from the candidate, and nothing else.
@@ -130,14 +130,14 @@ pub proof fn new_record_is_true(
 
   claim is_true_copy(record, history + [record], requests)
 
-  origins_are_passed_on(record, store, history)
+  candidates_are_passed_on(record, store, history)
 }
 
-proof fn origins_are_passed_on(record: Record, store: Shelf, history: [Record]) {
-  require every _, stored in store.records { carries_its_origins(stored, history) }
+proof fn candidates_are_passed_on(record: Record, store: Shelf, history: [Record]) {
+  require every _, stored in store.records { carries_its_candidates(stored, history) }
   require drafts.takes_ids_from_sources(record, store)
 
-  claim carries_its_origins(record, history + [record])
+  claim carries_its_candidates(record, history + [record])
 
   prove every source: Source {
     if store.passage(source) is some(parent) {

@@ -79,7 +79,7 @@ test "a candidate's text can't send escape codes to the terminal" with scenarios
 }
 
 table Slip        | line: Str                       | message: Str {
-  second_roster   | "devices d"                     | "the devices are already registered"
+  devices_again   | "devices d"                     | "the devices are already registered"
   unknown_device  | "show d"                        | "there's no device named 'd'"
   unknown_record  | "note a n memo x"               | "there's no record named 'memo'"
   reused_name     | "note a cv1 cv2 x"              | "there's already a record named 'cv1'"

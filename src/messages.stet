@@ -16,7 +16,7 @@ pub data Confirmation { candidate: CandidateId, device: DeviceId }
 
 // Every message travels with its sender's roster, so the last two need nothing of their own.
 pub type Message =
-  | record(Record, erased_for: List<CandidateId>)
+  | record(Record, requests: List<CandidateId>)  // With those that its empty slots stand for.
   | record_stored(RecordId)
   | marker(Marker)
   | marker_stored(Marker)
@@ -39,9 +39,9 @@ pub spec fn Message.reports(self, confirmation: Confirmation) -> Bool {
   }
 }
 
-// Whether the message shows that the candidate asked, by a marker or by a record that it erased.
+// Whether the message shows that the candidate asked, by a marker or by an empty slot.
 pub spec fn Message.tells_of(self, candidate: CandidateId) -> Bool {
-  @marks(candidate) or (self is :record(_, erased_for) and erased_for.has(candidate))
+  @marks(candidate) or (self is :record(_, requests) and requests.has(candidate))
 }
 
 pub data Packet { from: DeviceId, to: DeviceId, roster: Frozen<Roster>, message: Message }

@@ -257,7 +257,7 @@ pub proof fn work_loses_no_news(
 }
 
 // However old a packet is, it shows what its sender knows, and all that that has set up since.
-proof fn covered_peer_knows(
+proof fn sender_knows_as_much(
   node: Node,
   packet: Packet,
   nodes: [Node],
@@ -273,7 +273,7 @@ proof fn covered_peer_knows(
   }
 
   require stand_in(node.roster, origins, peer) == packet.from
-  require node.is_covered_by(packet.message, candidate)
+  require node.knows_no_more_than(packet.message, candidate)
 
   claim knows_as_much(nodes[peer], node, origins, candidate)
 
@@ -311,7 +311,8 @@ pub proof fn receiving_loses_no_news(
     every candidate in after[packet.to].forgotten {
       if after[packet.to].has_told(peer, candidate) {
         after[packet.to].has_no_news(before[packet.to], peer, candidate)
-          or (peer == packet.from and after[packet.to].is_covered_by(packet.message, candidate))
+          or (peer == packet.from
+            and after[packet.to].knows_no_more_than(packet.message, candidate))
       }
     }
   }
@@ -322,14 +323,14 @@ pub proof fn receiving_loses_no_news(
   prove every peer, other in before {
     every candidate: CandidateId {
       if stand_in(node.roster, origins, peer) == packet.from
-          and node.is_covered_by(packet.message, candidate) {
+          and node.knows_no_more_than(packet.message, candidate) {
         knows_as_much(other, node, origins, candidate)
       }
     }
   } by {
     if stand_in(node.roster, origins, peer) == packet.from
-        and node.is_covered_by(packet.message, candidate) {
-      covered_peer_knows(node, packet, before, origins, candidate, peer)
+        and node.knows_no_more_than(packet.message, candidate) {
+      sender_knows_as_much(node, packet, before, origins, candidate, peer)
     }
   }
 

@@ -20,10 +20,10 @@ pub type Node {
   // empty.
   pub readonly queues: List<Shelf>,
   pub readonly next_serial: Size = 0,
-  // These are kept for good, since an old packet can turn up at any time.
+  // The markers that it has. They're kept for good, since an old packet can turn up at any time.
   pub readonly forgotten: Set<CandidateId> = Set(),
-  // The requests that it knows of, by their markers or by the empty slots that stand for them.
-  pub readonly overheard: Set<CandidateId> = Set(),
+  // Every request that it has taken, or has heard of by a marker or an empty slot.
+  pub readonly known_requests: Set<CandidateId> = Set(),
   pub readonly confirmations: Set<Confirmation> = Set(),
   // For each device on the roster, the erasures about which it may know less than this one does.
   // They're never sent to a wiped one.
@@ -42,11 +42,11 @@ pub type Node {
   }
 
   claim every confirmation in @confirmations { @forgotten.has(confirmation.candidate) }
-  claim every candidate in @forgotten { @overheard.has(candidate) }
+  claim every candidate in @forgotten { @known_requests.has(candidate) }
 
   // Once a device knows of any retirement, it has a marker for each request that it has heard of.
   claim if @roster.has_retirements() {
-    every candidate in @overheard { @forgotten.has(candidate) }
+    every candidate in @known_requests { @forgotten.has(candidate) }
   }
 
   claim every candidate in @awaiting_store_sweep { @forgotten.has(candidate) }
@@ -68,7 +68,7 @@ pub type Node {
     }
   }
 
-  claim every _, record in @store.records { @index.covers(record) }
+  claim every _, record in @store.records { @index.lists_all_of(record) }
 
   // A queued copy has all the text of the stored one, but for those who are forgotten.
   claim every queue in @queues {
@@ -91,7 +91,7 @@ pub type Node {
       and @roster.includes(old @roster)
       and @next_serial >= old @next_serial
       and every candidate in old @forgotten { @forgotten.has(candidate) }
-      and every candidate in old @overheard { @overheard.has(candidate) }
+      and every candidate in old @known_requests { @known_requests.has(candidate) }
       and every confirmation in old @confirmations { @confirmations.has(confirmation) }
   }
 

@@ -144,7 +144,7 @@ test "an erased note is the same packet until another of its candidates asks" {
   _ = node.write(:note(Writing { citations, text: "Hire one" }))
   node.forget(bob)
   sent = node.messages_for(1).last()
-  expect sent is some(:record(_, erased_for)) and erased_for == [bob]
+  expect sent is some(:record(_, requests)) and requests == [bob]
 
   node.forget(CandidateId(3))
   expect node.messages_for(1).last() == sent

@@ -70,7 +70,7 @@ pub spec fn Roster.includes(self, other: Roster) -> Bool {
   }
 }
 
-pub fn Roster.covers(self, other: Roster) -> Bool {
+pub fn Roster.is_up_to_date_with(self, other: Roster) -> Bool {
   claim result == @includes(other)
 
   for device in min(@founder_count, other.id_limit())..other.id_limit() {

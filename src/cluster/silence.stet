@@ -79,7 +79,7 @@ pub spec fn Cluster.has_taken_over(self, peer: DeviceId, device: DeviceId) -> Bo
   @nodes.get(device) is some(node)
     and @nodes.get(peer) is some(other)
     and other.roster.includes(node.roster)
-    and (every candidate in node.overheard { other.forgotten.has(candidate) })
+    and (every candidate in node.known_requests { other.forgotten.has(candidate) })
     and every confirmation in node.confirmations { other.confirmations.has(confirmation) }
 }
 

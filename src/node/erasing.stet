@@ -7,10 +7,10 @@ part of node
 pub fn Node.forget(edit self, candidate: CandidateId) {
   claim every other: CandidateId {
     @forgotten.has(other) == (other == candidate or (old @forgotten).has(other))
-      and @overheard.has(other) == (other == candidate or (old @overheard).has(other))
+      and @known_requests.has(other) == (other == candidate or (old @known_requests).has(other))
   }
 
-  @overheard.add(candidate)
+  @known_requests.add(candidate)
   if @forgotten.add(candidate) {
     @awaiting_store_sweep.add(candidate)
     tell_everyone(edit @untold, candidate)
@@ -20,28 +20,28 @@ pub fn Node.forget(edit self, candidate: CandidateId) {
 // An erased record can outrun its marker, which is sure to follow as long as no device is retired.
 // After that it may never come, and this device would differ for good from those that have the
 // text. So the record then counts as the marker.
-fn Node.overhear(edit self, candidates: [CandidateId]) {
+fn Node.learn_requests(edit self, candidates: [CandidateId]) {
   claim every candidate in @forgotten {
     (old @forgotten).has(candidate) or candidates.has(candidate)
   }
 
-  claim every candidate in @overheard {
-    (old @overheard).has(candidate) or candidates.has(candidate)
+  claim every candidate in @known_requests {
+    (old @known_requests).has(candidate) or candidates.has(candidate)
   }
 
-  claim every candidate in candidates { @overheard.has(candidate) }
+  claim every candidate in candidates { @known_requests.has(candidate) }
 
   for candidate in candidates {
-    if @roster.has_retirements() { @forget(candidate) } else { @overheard.add(candidate) }
+    if @roster.has_retirements() { @forget(candidate) } else { @known_requests.add(candidate) }
   }
 }
 
-fn Node.forget_overheard(edit self) {
-  claim every candidate in @overheard {
-    (old @overheard).has(candidate) and @forgotten.has(candidate)
+fn Node.forget_all_requested(edit self) {
+  claim every candidate in @known_requests {
+    (old @known_requests).has(candidate) and @forgotten.has(candidate)
   }
 
-  for candidate in @overheard.keys() { @forget(candidate) }
+  for candidate in @known_requests.keys() { @forget(candidate) }
 }
 
 pub fn Node.is_sweeping(self) -> Bool {

@@ -56,18 +56,18 @@ pub fn Node.messages_for(self, peer: DeviceId) -> List<Message> {
 fn Node.message_with(self, take record: Record) -> Message {
   claim result is :record(sent, _) and sent == record and @names_its_requests(result)
 
-  erased_for = record.passages.flat_map(passage => {
-    passage.candidates.filter(candidate => passage.text is none and @overheard.has(candidate))
+  requests = record.passages.flat_map(passage => {
+    passage.candidates.filter(candidate => passage.text is none and @known_requests.has(candidate))
   })
 
-  :record(record, erased_for)
+  :record(record, requests)
 }
 
 pub spec fn Node.names_its_requests(self, message: Message) -> Bool {
-  if message is :record(record, erased_for) {
+  if message is :record(record, requests) {
     every candidate: CandidateId {
-      erased_for.has(candidate)
-        == (@overheard.has(candidate) and record.has_empty_slot_of(candidate))
+      requests.has(candidate)
+        == (@known_requests.has(candidate) and record.has_empty_slot_of(candidate))
     }
   }
 }
@@ -76,7 +76,7 @@ pub spec fn Node.names_its_requests(self, message: Message) -> Bool {
 pub spec fn Node.stands_behind(self, message: Message) -> Bool {
   has_marker = every candidate: CandidateId {
     (not message.marks(candidate) or @forgotten.has(candidate))
-      and (not message.tells_of(candidate) or @overheard.has(candidate))
+      and (not message.tells_of(candidate) or @known_requests.has(candidate))
   }
 
   has_confirmations = every confirmation: Confirmation {
@@ -97,13 +97,13 @@ pub fn Node.receive(edit self, sender: DeviceId, message: Message) -> Message? {
     (old @forgotten).has(candidate) or message.tells_of(candidate)
   }
 
-  claim every candidate in @overheard {
-    (old @overheard).has(candidate) or message.tells_of(candidate)
+  claim every candidate in @known_requests {
+    (old @known_requests).has(candidate) or message.tells_of(candidate)
   }
 
   // Only a wiped device can miss a request, even one that comes with a record that it already has.
   claim @is_wiped() or every candidate: CandidateId {
-    if message.tells_of(candidate) { @overheard.has(candidate) }
+    if message.tells_of(candidate) { @known_requests.has(candidate) }
   }
 
   // A late record loses the text that's derived from a forgotten candidate, and no other.
@@ -137,7 +137,7 @@ pub fn Node.receive(edit self, sender: DeviceId, message: Message) -> Message? {
     every candidate in @forgotten {
       if @has_told(peer, candidate) {
         @has_no_news(old self, peer, candidate)
-          or (peer == sender and @is_covered_by(message, candidate))
+          or (peer == sender and @knows_no_more_than(message, candidate))
       }
     }
   }
@@ -146,8 +146,8 @@ pub fn Node.receive(edit self, sender: DeviceId, message: Message) -> Message? {
 
   match message {
     :record(_, _) if @is_wiped() => none
-    :record(record, erased_for) => {
-      @overhear(erased_for)
+    :record(record, requests) => {
+      @learn_requests(requests)
       if not @store.records.has(record.id) {
         @index.add(record)
         @store.add(record, @forgotten)

@@ -22,7 +22,7 @@ pub fn Node.retire(edit self, device: DeviceId) {
 
   claim identical(@confirmations, old @confirmations)
   claim every id, record in @store.records { (old @store).records.get(id) == record }
-  claim every candidate in @overheard { (old @overheard).has(candidate) }
+  claim every candidate in @known_requests { (old @known_requests).has(candidate) }
 
   if @roster.standing_of(device) == :in_service { @adopt(@roster.with_standing(device, :retired)) }
 }
@@ -46,7 +46,7 @@ pub fn Node.hear(edit self, sender: DeviceId, heard: Roster) {
   claim has_inherited(@confirmations, old @confirmations, @roster, old @roster)
   claim @has_no_more_to_tell(old self)
   claim every id, record in @store.records { (old @store).records.get(id) == record }
-  claim every candidate in @overheard { (old @overheard).has(candidate) }
+  claim every candidate in @known_requests { (old @known_requests).has(candidate) }
 
   // It only stops telling a peer of the devices once that peer has shown that it knows as much.
   claim every peer in 0..@queues.size {
@@ -56,7 +56,7 @@ pub fn Node.hear(edit self, sender: DeviceId, heard: Roster) {
     }
   }
 
-  if not @roster.covers(heard) {
+  if not @roster.is_up_to_date_with(heard) {
     before = @roster
     merged = before.merged(heard)
     is_due_to_be_wiped = merged.standing_of(@id) == :retired
@@ -65,7 +65,7 @@ pub fn Node.hear(edit self, sender: DeviceId, heard: Roster) {
     inherit_untold(edit @untold, @roster, before)
   }
 
-  if heard.covers(@roster) { @is_roster_untold[sender] = false }
+  if heard.is_up_to_date_with(@roster) { @is_roster_untold[sender] = false }
 }
 
 pub spec fn Node.has_told_roster(self, peer: Int) -> Bool { @is_roster_untold.get(peer) == false }
@@ -93,9 +93,9 @@ fn Node.adopt(edit self, take roster: Roster) {
   claim every peer in 0..@queues.size { not @has_told_roster(peer) }
   claim identical(@confirmations, old @confirmations)
   claim @is_wiped() or identical(@store, old @store)
-  claim every candidate in @overheard { (old @overheard).has(candidate) }
+  claim every candidate in @known_requests { (old @known_requests).has(candidate) }
 
-  if roster.has_retirements() { @forget_overheard() }
+  if roster.has_retirements() { @forget_all_requested() }
   before = replace(edit @roster, Frozen.of(roster))
   size = @roster.id_limit()
   @queues.grow_to(size, Shelf())

@@ -7,7 +7,7 @@ pub fn Node.set_up(edit self, newcomer: DeviceId) -> Node {
 
   claim identical(@roster.value, (old @roster).with_newcomer(newcomer, sponsor: @id))
   claim identical(@store, old @store)
-  claim every candidate in @overheard { (old @overheard).has(candidate) }
+  claim every candidate in @known_requests { (old @known_requests).has(candidate) }
   claim every peer in 0..@queues.size { not @has_told_roster(peer) }
   claim every peer: DeviceId {
     every id: RecordId {
@@ -55,7 +55,7 @@ pub fn Node.set_up(edit self, newcomer: DeviceId) -> Node {
 pub spec fn Node.is_copy_of(self, sponsor: Node) -> Bool {
   identical(@roster, sponsor.roster)
     and identical(@forgotten, sponsor.forgotten)
-    and identical(@overheard, sponsor.overheard)
+    and identical(@known_requests, sponsor.known_requests)
     and identical(@confirmations, sponsor.confirmations)
     and (every id: RecordId { @store.records.has(id) == sponsor.store.records.has(id) })
     and (every id, record in @store.records {
@@ -116,7 +116,7 @@ fn Node.copy_for(self, newcomer: DeviceId) -> Node {
     index: @index,
     queues,
     forgotten: @forgotten,
-    overheard: @overheard,
+    known_requests: @known_requests,
     confirmations: @confirmations,
     untold,
     is_roster_untold: List.filled(@queues.size, true),

@@ -14,7 +14,7 @@ pub spec fn Node.has_no_news(self, before: Node, peer: Int, candidate: Candidate
 }
 
 // Whether the message shows that its sender knows all that this device does of the erasure.
-pub spec fn Node.is_covered_by(self, message: Message, candidate: CandidateId) -> Bool {
+pub spec fn Node.knows_no_more_than(self, message: Message, candidate: CandidateId) -> Bool {
   message.marks(candidate) and every confirmation in @confirmations {
     if confirmation.candidate == candidate and @roster.knows(confirmation.device) {
       message.reports(confirmation)
@@ -76,7 +76,7 @@ fn Node.learn(edit self, sender: DeviceId, marker: Marker) {
     every candidate in @forgotten {
       if @has_told(peer, candidate) {
         @has_no_news(old self, peer, candidate)
-          or (peer == sender and @is_covered_by(:marker(marker), candidate))
+          or (peer == sender and @knows_no_more_than(:marker(marker), candidate))
       }
     }
   }
