@@ -23,6 +23,9 @@ pub type Roster {
 }
   claim @standings.size <= max(@founder_count, @sponsors.size)
 
+  // The standings only reach as far as the last device that's out of service.
+  claim if @standings.last() is some(last) { last != :in_service }
+
   // No device is heard of before the one that set it up.
   claim every device, sponsor in @sponsors {
     if sponsor is some(earlier) {
@@ -48,8 +51,10 @@ pub fn Roster.standing_of(self, device: DeviceId) -> Standing {
 }
 
 pub fn Roster.has_retirements(self) -> Bool {
-  claim result or every device: DeviceId { @standing_of(device) == :in_service }
+  claim result == any device: DeviceId { @standing_of(device) != :in_service }
 
+  // There's no need to search, since the last standing is always a retired or a wiped device's.
+  prove @standings.is_empty() or @standing_of(@standings.size - 1) != :in_service
   not @standings.is_empty()
 }
 
