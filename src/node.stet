@@ -68,7 +68,9 @@ pub type Node {
     }
   }
 
+  // The index lists each stored passage under just the ids that it carries.
   claim every _, record in @store.records { @index.lists_all_of(record) }
+  claim @index.lists_only(@store)
 
   // A queued copy has all the text of the stored one, but for those who are forgotten.
   claim every queue in @queues {

@@ -18,7 +18,7 @@ pub fn report_lines(cluster: Cluster, device: DeviceId, names: Names) -> List<Te
   count = node.forgotten.size.with_noun("erasure")
   var lines: List<Text> = ["{names.device_name(device)} knows of {count}"]
   var listed = copy node.forgotten
-  for candidate, sources in erased_passages(node) {
+  for candidate in node.forgotten {
     // The request also covered the person's earlier ids, whose markers may still be on their way.
     for earlier in names.earlier_ids(candidate) {
       if listed.add(earlier) {
@@ -28,7 +28,7 @@ pub fn report_lines(cluster: Cluster, device: DeviceId, names: Names) -> List<Te
 
     status = cluster.status(device, candidate)
     lines.push("  {marker_label(candidate, names)}: {status_phrase(status, node.roster, names)}")
-    for source in sources {
+    for source in node.erased_passages(candidate) {
       record = node.store.records[source.record]
       lines.push("    erased {passage_label(record, source.position, names)}")
     }
@@ -39,94 +39,6 @@ pub fn report_lines(cluster: Cluster, device: DeviceId, names: Names) -> List<Te
 
 fn marker_label(candidate: CandidateId, names: Names) -> Text {
   "marker {u64(candidate).hex(16)} ({names.candidate_name(candidate)})"
-}
-
-// Whether the node's store has this passage with no text, and it drew on the candidate.
-spec fn has_erased(node: Node, source: Source, candidate: CandidateId) -> Bool {
-  node.store.passage(source) is some(passage)
-    and passage.text is none
-    and passage.candidates.has(candidate)
-}
-
-spec fn lists(erased: Map<CandidateId, List<Source>>, source: Source, under: CandidateId) -> Bool {
-  erased.get(under) is some(sources) and sources.has(source)
-}
-
-// Lists the erased passages in the node's store, under each forgotten candidate that they drew on.
-fn erased_passages(node: Node) -> Map<CandidateId, List<Source>> {
-  claim every candidate: CandidateId { result.has(candidate) == node.forgotten.has(candidate) }
-
-  // Nothing that was erased is left out, and nothing is listed that can still be read.
-  claim every candidate in node.forgotten {
-    every source: Source {
-      lists(result, source, candidate) == has_erased(node, source, candidate)
-    }
-  }
-
-  var erased = Map.of(node.forgotten.keys(), candidate => (candidate, List<Source>()))
-  for id, record in node.store.records {
-    invariant every candidate: CandidateId {
-      erased.has(candidate) == node.forgotten.has(candidate)
-    }
-
-    invariant every candidate in node.forgotten {
-      every source: Source {
-        lists(erased, source, candidate)
-          == (has_erased(node, source, candidate) and not _rest.has(source.record))
-      }
-    }
-
-    spec before = erased
-    for position, passage in record.passages {
-      invariant every candidate: CandidateId {
-        erased.has(candidate) == node.forgotten.has(candidate)
-      }
-
-      invariant every candidate in node.forgotten {
-        every source: Source {
-          lists(erased, source, candidate)
-            == (lists(before, source, candidate)
-              or (source.record == id
-                and source.position < position
-                and has_erased(node, source, candidate)))
-        }
-      }
-
-      if passage.text is none {
-        list_under(edit erased, passage.candidates, Source { record: id, position })
-      }
-    }
-  }
-
-  erased
-}
-
-fn list_under(
-  edit erased: Map<CandidateId, List<Source>>,
-  candidates: [CandidateId],
-  source: Source,
-) {
-  claim every candidate: CandidateId { erased.has(candidate) == (old erased).has(candidate) }
-  claim every candidate: CandidateId {
-    every other: Source {
-      lists(erased, other, candidate)
-        == (lists(old erased, other, candidate)
-          or (other == source and erased.has(candidate) and candidates.has(candidate)))
-    }
-  }
-
-  for at, candidate in candidates {
-    invariant every under: CandidateId { erased.has(under) == (old erased).has(under) }
-    invariant every under: CandidateId {
-      every other: Source {
-        lists(erased, other, under)
-          == (lists(old erased, other, under)
-            or (other == source and erased.has(under) and candidates[..at].has(under)))
-      }
-    }
-
-    if edit erased.get(candidate) is some(sources) { sources.push(source) }
-  }
 }
 
 fn status_phrase(status: Status, roster: Roster, names: Names) -> Text {

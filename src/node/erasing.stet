@@ -159,3 +159,18 @@ pub fn Node.status(self, candidate: CandidateId) -> Status {
     :waiting_for(outstanding)
   }
 }
+
+// Returns the erased passages in the store that drew on the candidate.
+pub fn Node.erased_passages(self, candidate: CandidateId) -> List<Source> {
+  // Nothing that was erased is left out, and nothing is listed that can still be read.
+  claim every source: Source {
+    result.has(source)
+      == (@store.passage(source) is some(passage)
+        and passage.text is none
+        and passage.candidates.has(candidate))
+  }
+
+  @index.places_under(candidate).filter(place => {
+    @store.records[place.record].passages[place.position].text is none
+  })
+}
