@@ -264,7 +264,7 @@ pub fn Cluster.write(edit self, device: DeviceId, draft: Draft) -> RecordId {
     stored = author.store.records[result]
     @history == old @history + [stored]
       and stored.is_scrubbed_from(
-        drafts.compose((old @nodes)[device].store, result, draft),
+        drafts.compose((old @nodes)[device].store, result, draft, author.forgotten),
         author.forgotten,
       )
   }

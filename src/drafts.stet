@@ -231,25 +231,30 @@ fn derive_entries(store: Shelf, writings: [Writing]) -> List<Passage> {
   entries
 }
 
-pub spec fn is_readable_letter(store: Shelf, id: RecordId) -> Bool {
+// Whether it's a letter that can be read, and whose candidate's marker hasn't come.
+pub spec fn is_usable_letter(store: Shelf, id: RecordId, forgotten: Set<CandidateId>) -> Bool {
   store.records.get(id) is some(record)
     and record.kind == :letter
-    and every passage in record.passages { passage.text is not none }
+    and (every passage in record.passages { passage.text is not none })
+    and every candidate in forgotten { not record.reveals(candidate) }
 }
 
 // The copy keeps the letter's id, even if its candidate has asked to be forgotten and this device
 // has yet to hear. Under a fresh id, the words would outlive the erasure.
-fn copy_letter(store: Shelf, id: RecordId) -> Passage {
+fn copy_letter(store: Shelf, id: RecordId, forgotten: Set<CandidateId>) -> Passage {
   letter = store.records.get(id) else fail Refusal.missing_source(Citation { record: id })
   if letter.kind != :letter { fail Refusal.not_a_letter(id) }
   [original] = letter.passages else panic("a letter has one passage")
   [candidate] = original.candidates else panic("a letter carries one id")
-  text = original.text else fail Refusal.erased_letter(id)
-  Passage { sources: [], candidates: [candidate], text }
+
+  // It counts as erased from when its marker comes, though the sweep may not have reached it yet.
+  if original.text is none or forgotten.has(candidate) { fail Refusal.erased_letter(id) }
+  Passage { ..original, sources: [] }
 }
 
-// The draft's sources have to be in `store`.
-pub fn compose(store: Shelf, id: RecordId, draft: Draft) -> Record {
+// The draft's sources have to be in `store`. `forgotten` only decides which letters can be copied,
+// and the record is left for a shelf to scrub.
+pub fn compose(store: Shelf, id: RecordId, draft: Draft, forgotten: Set<CandidateId>) -> Record {
   claim if succeeds {
     result.id == id and (result.kind == :letter) == (draft is :letter(_, _) | :copy_of(_))
   }
@@ -269,9 +274,9 @@ pub fn compose(store: Shelf, id: RecordId, draft: Draft) -> Record {
     }
   }
 
-  // Any letter that can be read here can be copied, and nothing else can. The copy has its words
-  // and its id, and no sources.
-  claim if draft is :copy_of(letter) { succeeds == is_readable_letter(store, letter) }
+  // Any letter can be copied until it's erased or its marker comes, and nothing else can. The copy
+  // has its words and its id, and no sources.
+  claim if draft is :copy_of(letter) { succeeds == is_usable_letter(store, letter, forgotten) }
   claim if succeeds and draft is :copy_of(letter) {
     result.passages is [passage]
       and store.records[letter].passages is [original]
@@ -307,7 +312,11 @@ pub fn compose(store: Shelf, id: RecordId, draft: Draft) -> Record {
       letter = Passage { sources: [], candidates: [from], text: Body { own_words: text } }
       Record { id, kind: :letter, passages: [letter] }
     }
-    :copy_of(letter) => Record { id, kind: :letter, passages: [copy_letter(store, letter)] }
+    :copy_of(letter) => Record {
+      id,
+      kind: :letter,
+      passages: [copy_letter(store, letter, forgotten)],
+    }
     :reply(writing) => {
       Record { id, kind: :reply, passages: [derive(store, writing, is_quoting: true)] }
     }

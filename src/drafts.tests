@@ -3,7 +3,7 @@ const bob = CandidateId(2)
 
 fn write(edit store: Shelf, draft: Draft) -> Citation {
   id = RecordId { author: 0, serial: store.records.size }
-  store.add(compose(store, id, draft), Set())
+  store.add(compose(store, id, draft, Set()), Set())
   Citation { record: id }
 }
 

@@ -3,7 +3,7 @@
 // is always true of it, and each part has one of its jobs.
 part node/writing, node/erasing, node/telling, node/exchanging, node/roster_changes, node/setting_up
 
-import ./drafts { Draft, Refusal }
+import ./drafts { Draft }
 import ./index { Index }
 import ./messages { Confirmation, Marker, Message }
 import ./records { CandidateId, DeviceId, Record, RecordId, Source }

@@ -6,7 +6,10 @@ pub fn Node.write(edit self, draft: Draft) -> RecordId {
   require not @is_wiped()
 
   claim if succeeds {
-    @store.records[result].is_scrubbed_from(drafts.compose(old @store, result, draft), @forgotten)
+    @store.records[result].is_scrubbed_from(
+      drafts.compose(old @store, result, draft, @forgotten),
+      @forgotten,
+    )
   }
 
   claim if succeeds {
@@ -34,20 +37,12 @@ pub fn Node.write(edit self, draft: Draft) -> RecordId {
 
   // Any letter can be copied until it's erased or the device has its marker.
   claim if draft is :copy_of(letter) {
-    succeeds
-      == (drafts.is_readable_letter(old @store, letter)
-        and every candidate in @forgotten { not (old @store).records[letter].reveals(candidate) })
+    succeeds == drafts.is_usable_letter(old @store, letter, @forgotten)
   }
 
   claim if fails { identical(self, old self) }
 
-  record = drafts.compose(@store, RecordId { author: @id, serial: @next_serial }, draft)
-
-  // The sweep may not have reached the letter yet.
-  if draft is :copy_of(letter) and record.passages[0].draws_on(@forgotten) {
-    fail Refusal.erased_letter(letter)
-  }
-
+  record = drafts.compose(@store, RecordId { author: @id, serial: @next_serial }, draft, @forgotten)
   if @store.records.has(record.id) { panic("a device never reuses a serial number") }
   @next_serial += 1
   @index.add(record)
