@@ -1,14 +1,23 @@
 // What a device sends to a peer, and what it does with each message that it gets.
 part of node
 
-pub fn Node.has_messages_for(self, peer: DeviceId) -> Bool {
-  if not @roster.knows(peer) { return false }
+// How much a device has to send to a peer.
+type Backlog = nothing | only_the_roster | all_unacknowledged
+
+fn Node.backlog_for(self, peer: DeviceId) -> Backlog {
+  if not @roster.knows(peer) { return :nothing }
 
   // A wiped device has nothing to erase. But it has to hear of new devices, since it may hold a
   // request that they lack.
-  if @roster.standing_of(peer) == :wiped { return @is_roster_untold[peer] and not @is_wiped() }
-  @is_roster_untold[peer] or not (@untold[peer].is_empty() and @queues[peer].records.is_empty())
+  if @roster.standing_of(peer) == :wiped {
+    return if @is_roster_untold[peer] and not @is_wiped() { :only_the_roster } else { :nothing }
+  }
+
+  has_news = @is_roster_untold[peer] or not @untold[peer].is_empty()
+  if has_news or not @queues[peer].records.is_empty() { :all_unacknowledged } else { :nothing }
 }
+
+pub fn Node.has_messages_for(self, peer: DeviceId) -> Bool { @backlog_for(peer) != :nothing }
 
 // Returns all that the peer hasn't acknowledged, news first. Sending it again does no harm.
 pub fn Node.messages_for(self, peer: DeviceId) -> List<Message> {
@@ -43,13 +52,17 @@ pub fn Node.messages_for(self, peer: DeviceId) -> List<Message> {
 
   claim every message in result { @stands_behind(message) and message is not :record_stored(_) }
 
-  if not @has_messages_for(peer) { return [] }
-  if @roster.standing_of(peer) == :wiped { return [:roster] }
-  var news = @untold[peer].map(candidate => Message.marker(@marker_for(candidate)))
-  if @is_roster_untold[peer] { news.push(:roster) }
+  match @backlog_for(peer) {
+    :nothing => []
+    :only_the_roster => [:roster]
+    :all_unacknowledged => {
+      var news = @untold[peer].map(candidate => Message.marker(@marker_for(candidate)))
+      if @is_roster_untold[peer] { news.push(:roster) }
 
-  // The sweep may not have reached the queue yet.
-  news + @queues[peer].records.map((_, record) => @message_with(record.scrubbed(@forgotten)))
+      // The sweep may not have reached the queue yet.
+      news + @queues[peer].records.map((_, record) => @message_with(record.scrubbed(@forgotten)))
+    }
+  }
 }
 
 // The record may be all that gets out, so it names every request that its empty slots stand for.
