@@ -13,7 +13,7 @@ pub fn Node.forget(edit self, candidate: CandidateId) {
   @known_requests.add(candidate)
   if @forgotten.add(candidate) {
     @awaiting_store_sweep.add(candidate)
-    tell_everyone(edit @untold, candidate)
+    tell_everyone(edit @untold, [candidate])
   }
 }
 
@@ -86,7 +86,7 @@ pub fn Node.sweep(edit self) {
       }
 
       if @confirmations.add(Confirmation { candidate, device: @id }) {
-        tell_everyone(edit @untold, candidate)
+        tell_everyone(edit @untold, [candidate])
       }
     }
 

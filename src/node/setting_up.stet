@@ -39,7 +39,7 @@ pub fn Node.set_up(edit self, newcomer: DeviceId) -> Node {
 
   // Peers work out the newcomer's confirmations from this device's own, where it has given those.
   unconfirmed = @forgotten.filter(candidate => not @knows_confirmed(candidate, @id))
-  tell_everyone_all(edit @untold, unconfirmed)
+  tell_everyone(edit @untold, unconfirmed.keys())
   prove every candidates in @untold {
     every candidate in candidates { @forgotten.has(candidate) }
   }

@@ -37,18 +37,7 @@ spec fn is_news_untold(
   }
 }
 
-fn tell_everyone(edit untold: List<Set<CandidateId>>, candidate: CandidateId) {
-  claim untold.size == old untold.size
-  claim every peer, candidates in untold {
-    every other: CandidateId {
-      candidates.has(other) == (other == candidate or (old untold)[peer].has(other))
-    }
-  }
-
-  for edit candidates in untold { candidates.add(candidate) }
-}
-
-fn tell_everyone_all(edit untold: List<Set<CandidateId>>, news: Set<CandidateId>) {
+fn tell_everyone(edit untold: List<Set<CandidateId>>, news: [CandidateId]) {
   claim untold.size == old untold.size
   claim every peer, candidates in untold {
     every other: CandidateId {
@@ -56,7 +45,7 @@ fn tell_everyone_all(edit untold: List<Set<CandidateId>>, news: Set<CandidateId>
     }
   }
 
-  for edit candidates in untold { candidates.add_all(news) }
+  for edit candidates in untold { candidates.extend(news) }
 }
 
 fn Node.marker_for(self, candidate: CandidateId) -> Marker {
@@ -101,7 +90,7 @@ fn Node.learn(edit self, sender: DeviceId, marker: Marker) {
     // Only its own sweep can tell a device that it's clean.
     if device != @id and @confirmations.add(Confirmation { candidate, device }) {
       spec has_news = true
-      tell_everyone(edit @untold, candidate)
+      tell_everyone(edit @untold, [candidate])
     }
   }
 
