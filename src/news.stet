@@ -232,13 +232,7 @@ pub proof fn work_loses_no_news(
 ) {
   require told_peers_know(before, origins) and changes_only(before, after, device)
   require origins.size == before.size and meets_nobody(before[device], after[device])
-  require every peer in 0..after[device].queues.size {
-    every candidate in after[device].forgotten {
-      if after[device].has_told(peer, candidate) {
-        after[device].has_no_news(before[device], peer, candidate)
-      }
-    }
-  }
+  require after[device].keeps_telling(before[device], received: none)
 
   claim loses_no_news(before, after, origins)
 
@@ -307,15 +301,7 @@ pub proof fn receiving_loses_no_news(
     if packet.message.reports(confirmation) { packet.roster.knows(confirmation.device) }
   }
 
-  require every peer in 0..after[packet.to].queues.size {
-    every candidate in after[packet.to].forgotten {
-      if after[packet.to].has_told(peer, candidate) {
-        after[packet.to].has_no_news(before[packet.to], peer, candidate)
-          or (peer == packet.from
-            and after[packet.to].knows_no_more_than(packet.message, candidate))
-      }
-    }
-  }
+  require after[packet.to].keeps_telling(before[packet.to], received: (packet.from, packet.message))
 
   claim loses_no_news(before, after, origins)
 

@@ -143,11 +143,7 @@ pub type Node {
   // Every peer is to be told of a new marker or confirmation. `hear` and `set_up` say which
   // confirmations of a new device need no telling.
   claim every method except [receive, learn, hear, set_up] {
-    every peer in 0..@queues.size {
-      every candidate in @forgotten {
-        if @has_told(peer, candidate) { @has_no_news(old self, peer, candidate) }
-      }
-    }
+    @keeps_telling(old self, received: none)
   }
 
   // Only news gives a peer anything more to be told, so old erasures cost no more packets.

@@ -146,14 +146,7 @@ pub fn Node.receive(edit self, sender: DeviceId, message: Message) -> Message? {
   }
 
   // It only stops telling a peer of an erasure once that peer has shown that it knows as much.
-  claim every peer in 0..@queues.size {
-    every candidate in @forgotten {
-      if @has_told(peer, candidate) {
-        @has_no_news(old self, peer, candidate)
-          or (peer == sender and @knows_no_more_than(message, candidate))
-      }
-    }
-  }
+  claim @keeps_telling(old self, received: (sender, message))
 
   claim if result is some(answer) { @stands_behind(answer) and answer is not :record(_, _) }
 

@@ -22,6 +22,21 @@ pub spec fn Node.knows_no_more_than(self, message: Message, candidate: Candidate
   }
 }
 
+// When a peer may count as told of an erasure. Either it was told before and there's no news since,
+// or the device has just `received` a message from it, which shows that it knows as much.
+pub spec fn Node.keeps_telling(self, before: Node, received: (DeviceId, Message)?) -> Bool {
+  every peer in 0..@queues.size {
+    every candidate in @forgotten {
+      if @has_told(peer, candidate) {
+        @has_no_news(before, peer, candidate)
+          or (received is some((sender, message))
+            and peer == sender
+            and @knows_no_more_than(message, candidate))
+      }
+    }
+  }
+}
+
 // Whether all that was untold still is, and so is each erasure that has a new confirmation.
 spec fn is_news_untold(
   untold: [Set<CandidateId>],
@@ -61,14 +76,7 @@ fn Node.marker_for(self, candidate: CandidateId) -> Marker {
 
 // Markers and confirmations are passed on, so they get through even if their first sender is gone.
 fn Node.learn(edit self, sender: DeviceId, marker: Marker) {
-  claim every peer in 0..@queues.size {
-    every candidate in @forgotten {
-      if @has_told(peer, candidate) {
-        @has_no_news(old self, peer, candidate)
-          or (peer == sender and @knows_no_more_than(:marker(marker), candidate))
-      }
-    }
-  }
+  claim @keeps_telling(old self, received: (sender, :marker(marker)))
 
   candidate = marker.candidate
   @forget(candidate)
