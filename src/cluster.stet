@@ -302,8 +302,7 @@ pub fn Cluster.write(edit self, device: DeviceId, draft: Draft) -> RecordId {
   )
   @history = proof_only(@history + [record])
   prove every _, stored in author.store.records { is_true_copy(stored, @history, @requests) }
-  prove holds_true_copies(author, @history, @requests)
-  proof adds_nothing_by_ids(before[device], author, @history, @requests)
+  proof change_keeps_copies_true(before[device], author, @history, @requests)
   id
 }
 
@@ -320,8 +319,7 @@ pub fn Cluster.forget(edit self, device: DeviceId, candidate: CandidateId) {
 pub fn Cluster.sweep(edit self, device: DeviceId) {
   spec before = @nodes
   @nodes[device].sweep()
-  proof queues_follow_the_store(@nodes[device], @history, @requests)
-  proof adds_nothing_by_ids(before[device], @nodes[device], @history, @requests)
+  proof change_keeps_copies_true(before[device], @nodes[device], @history, @requests)
   proof news.work_loses_no_news(before, @nodes, @origins, device)
 
   // No device has lost a record, and nothing has left a queue.
@@ -361,9 +359,10 @@ pub fn Cluster.join(edit self, sponsor: DeviceId) {
   spec before = @nodes
   id = @nodes.size
   newcomer = @nodes[sponsor].set_up(id)
-  proof queues_follow_the_store(@nodes[sponsor], @history, @requests)
+  proof change_keeps_copies_true(before[sponsor], @nodes[sponsor], @history, @requests)
+
+  // The newcomer has no earlier state to compare with, but its store is a copy of its sponsor's.
   proof queues_follow_the_store(newcomer, @history, @requests)
-  proof adds_nothing_by_ids(before[sponsor], @nodes[sponsor], @history, @requests)
   prove every candidate in newcomer.forgotten { is_clean(newcomer, candidate, @history) } by {
     prove newcomer.confirmations.has(Confirmation { candidate, device: id })
     clean_by_ids(newcomer, candidate, @history, @requests)
@@ -400,8 +399,7 @@ pub fn Cluster.retire(edit self, device: DeviceId, retiree: DeviceId) {
   @retirees = proof_only(@retirees + [retiree])
   spec before = @nodes
   @nodes[device].retire(retiree)
-  proof queues_follow_the_store(@nodes[device], @history, @requests)
-  proof adds_nothing_by_ids(before[device], @nodes[device], @history, @requests)
+  proof change_keeps_copies_true(before[device], @nodes[device], @history, @requests)
   proof news.work_loses_no_news(before, @nodes, @origins, device)
 }
 
@@ -472,8 +470,7 @@ fn Cluster.deliver_roster(edit self, id: PacketId) {
   @nodes[packet.to].hear(packet.from, packet.roster)
   spec before = nodes[packet.to]
   spec after = @nodes[packet.to]
-  proof queues_follow_the_store(after, @history, @requests)
-  proof adds_nothing_by_ids(before, after, @history, @requests)
+  proof change_keeps_copies_true(before, after, @history, @requests)
   prove matches_origins(after.roster, @origins)
   proof news.hearing_loses_no_news(nodes, @nodes, @origins, packet.to)
   prove every confirmation in after.confirmations {
@@ -520,8 +517,8 @@ fn Cluster.deliver_message(edit self, id: PacketId) -> Message? {
   packet = @packets.key_at(id)
   spec before = @nodes
   answer = @nodes[packet.to].receive(packet.from, packet.message)
-  proof queues_follow_the_store(@nodes[packet.to], @history, @requests)
-  proof adds_nothing_by_ids(before[packet.to], @nodes[packet.to], @history, @requests)
+  prove if packet.message is :record(sent, _) { is_true_copy(sent, @history, @requests) }
+  proof change_keeps_copies_true(before[packet.to], @nodes[packet.to], @history, @requests)
 
   // No device has lost a record, and the sender has had any that the receiver won't send to it.
   prove every device: DeviceId {

@@ -2,6 +2,7 @@
 // lemmas that carry those claims over a change to one device.
 part of cluster
 
+// Whether each stored or queued copy carries the right ids, and lacks text only for a request.
 spec fn holds_true_copies(node: Node, history: [Record], requests: [CandidateId]) -> Bool {
   is_store_true = every _, record in node.store.records { is_true_copy(record, history, requests) }
   is_store_true and every queue in node.queues {
@@ -49,6 +50,7 @@ spec fn keeps_every_copy(before: Node, after: Node) -> Bool {
     }
 }
 
+// Each queued copy agrees with the stored one, so it's enough that the store's copies are true.
 proof fn queues_follow_the_store(node: Node, history: [Record], requests: [CandidateId]) {
   require every _, record in node.store.records { is_true_copy(record, history, requests) }
   require every candidate in node.forgotten { requests.has(candidate) }
@@ -56,6 +58,7 @@ proof fn queues_follow_the_store(node: Node, history: [Record], requests: [Candi
   claim holds_true_copies(node, history, requests)
 }
 
+// A device that finds no text under the candidate's id has none that's derived from them.
 proof fn clean_by_ids(
   node: Node,
   candidate: CandidateId,
@@ -69,17 +72,23 @@ proof fn clean_by_ids(
   claim is_clean(node, candidate, history)
 }
 
-proof fn adds_nothing_by_ids(
+// A node's claims are about the ids that its passages carry, and the cluster's are about what those
+// passages are derived from. This gets from the one to the other, so each operation that changes a
+// device's store or queues calls it.
+proof fn change_keeps_copies_true(
   before: Node,
   after: Node,
   history: [Record],
   requests: [CandidateId],
 ) {
-  require holds_true_copies(before, history, requests)
-    and holds_true_copies(after, history, requests)
-  require after.adds_no_text_to(before)
+  require holds_true_copies(before, history, requests) and after.adds_no_text_to(before)
+  require every _, record in after.store.records { is_true_copy(record, history, requests) }
+  require every candidate in after.forgotten { requests.has(candidate) }
 
+  claim holds_true_copies(after, history, requests)
   claim adds_nothing_derived(before, after, history)
+
+  queues_follow_the_store(after, history, requests)
 }
 
 // Whether the device has stored the record, or has no more use for it.
