@@ -117,13 +117,7 @@ pub type Cluster {
   // service until that device has stored it. Once its author is retired, so it does on every device
   // that has it and has heard.
   claim every record in @history { has_had(@nodes, record.id.author, record.id) }
-  claim every node in @nodes {
-    every peer: DeviceId {
-      every id: RecordId {
-        if node.has_handed_over(peer, id) { has_had(@nodes, peer, id) }
-      }
-    }
-  }
+  claim handovers_have_arrived(@nodes)
 
   claim every node in @nodes {
     every id, _ in node.store.records { node.roster.knows(id.author) }
@@ -321,19 +315,7 @@ pub fn Cluster.sweep(edit self, device: DeviceId) {
   @nodes[device].sweep()
   proof change_keeps_copies_true(before[device], @nodes[device], @history, @requests)
   proof news.work_loses_no_news(before, @nodes, @origins, device)
-
-  // No device has lost a record, and nothing has left a queue.
-  prove every peer: DeviceId {
-    every record: RecordId {
-      if has_had(before, peer, record) { has_had(@nodes, peer, record) }
-    }
-  }
-
-  prove every peer: DeviceId {
-    every record: RecordId {
-      if @nodes[device].has_handed_over(peer, record) { has_had(before, peer, record) }
-    }
-  }
+  proof change_loses_no_record(before, @nodes, device)
 }
 
 pub fn Cluster.restart(edit self, device: DeviceId) {
@@ -519,20 +501,7 @@ fn Cluster.deliver_message(edit self, id: PacketId) -> Message? {
   answer = @nodes[packet.to].receive(packet.from, packet.message)
   prove if packet.message is :record(sent, _) { is_true_copy(sent, @history, @requests) }
   proof change_keeps_copies_true(before[packet.to], @nodes[packet.to], @history, @requests)
-
-  // No device has lost a record, and the sender has had any that the receiver won't send to it.
-  prove every device: DeviceId {
-    every record: RecordId {
-      if has_had(before, device, record) { has_had(@nodes, device, record) }
-    }
-  }
-
-  prove every peer: DeviceId {
-    every record: RecordId {
-      if @nodes[packet.to].has_handed_over(peer, record) { has_had(before, peer, record) }
-    }
-  }
-
+  proof change_loses_no_record(before, @nodes, packet.to)
   proof news.receiving_loses_no_news(before, @nodes, @origins, packet)
   answer
 }

@@ -95,3 +95,38 @@ proof fn change_keeps_copies_true(
 spec fn has_had(nodes: [Node], device: Int, id: RecordId) -> Bool {
   nodes.get(device) is some(node) and (node.is_wiped() or node.store.records.has(id))
 }
+
+// Whether each record that a device was to get to a peer, and no longer has queued, has got there.
+spec fn handovers_have_arrived(nodes: [Node]) -> Bool {
+  every node in nodes {
+    every peer: DeviceId {
+      every id: RecordId {
+        if node.has_handed_over(peer, id) { has_had(nodes, peer, id) }
+      }
+    }
+  }
+}
+
+// No record is lost if the one device that changes keeps its own, and only stops owing a peer one
+// that the peer has had.
+proof fn change_loses_no_record(before: [Node], after: [Node], device: DeviceId) {
+  require news.changes_only(before, after, device) and handovers_have_arrived(before)
+  require every id: RecordId {
+    if has_had(before, device, id) { has_had(after, device, id) }
+  }
+
+  require every peer: DeviceId {
+    every id: RecordId {
+      if after[device].has_handed_over(peer, id) {
+        before[device].has_handed_over(peer, id) or has_had(before, peer, id)
+      }
+    }
+  }
+
+  claim handovers_have_arrived(after)
+  claim every peer: DeviceId {
+    every id: RecordId {
+      if has_had(before, peer, id) { has_had(after, peer, id) }
+    }
+  }
+}
