@@ -26,30 +26,20 @@ fn passage_at(store: Shelf, source: Source) -> read Passage? {
   record.passages.get(source.position)
 }
 
-// Whether the passage has taken on all of its sources' candidates, and has no text if one of them
-// is erased.
-pub spec fn inherits(passage: Passage, store: Shelf) -> Bool {
-  every source in passage.sources {
-    store.passage(source) is some(parent)
-      and every candidate in parent.candidates { passage.candidates.has(candidate) }
-      and if parent.text is none { passage.text is none }
-  }
+// Whether the passage's sources are all in the store, and it carries their ids and no others.
+spec fn carries_ids_of_sources(passage: Passage, store: Shelf) -> Bool {
+  (every source in passage.sources { store.passage(source) is not none })
+    and every candidate: CandidateId {
+      passage.candidates.has(candidate) == any source in passage.sources {
+        store.passage(source) is some(parent) and parent.candidates.has(candidate)
+      }
+    }
 }
 
-// Whether the passage has no candidates but its sources', and has text unless one of them is
-// erased.
-pub spec fn inherits_only(passage: Passage, store: Shelf) -> Bool {
-  has_no_other_candidate = every candidate in passage.candidates {
-    any source in passage.sources {
-      store.passage(source) is some(parent) and parent.candidates.has(candidate)
-    }
-  }
-
-  has_erased_source = any source in passage.sources {
+spec fn has_erased_source(passage: Passage, store: Shelf) -> Bool {
+  any source in passage.sources {
     store.passage(source) is some(parent) and parent.text is none
   }
-
-  has_no_other_candidate and (passage.text is not none or has_erased_source)
 }
 
 // Whether a letter carries one id, and any other passage just the ids of its sources.
@@ -58,12 +48,7 @@ pub spec fn takes_ids_from_sources(record: Record, store: Shelf) -> Bool {
     if record.kind == :letter {
       passage.candidates.size == 1
     } else {
-      (every source in passage.sources { store.passage(source) is not none })
-        and every candidate: CandidateId {
-          passage.candidates.has(candidate) == any source in passage.sources {
-            store.passage(source) is some(parent) and parent.candidates.has(candidate)
-          }
-        }
+      carries_ids_of_sources(passage, store)
     }
   }
 }
@@ -77,9 +62,7 @@ pub spec fn lacks_text_for_a_reason(
   every passage in record.passages {
     passage.text is not none
       or (any candidate in passage.candidates { forgotten.has(candidate) })
-      or (record.kind != :letter and any source in passage.sources {
-        store.passage(source) is some(parent) and parent.text is none
-      })
+      or (record.kind != :letter and has_erased_source(passage, store))
   }
 }
 
@@ -158,8 +141,11 @@ fn cited_sources(store: Shelf, citations: [Citation]) -> List<Source> {
 }
 
 fn derive(store: Shelf, writing: Writing, is_quoting: Bool = false) -> Passage {
-  claim if succeeds { inherits(result, store) and not result.sources.is_empty() }
-  claim if succeeds { inherits_only(result, store) }
+  claim if succeeds {
+    carries_ids_of_sources(result, store) and not result.sources.is_empty()
+  }
+
+  claim if succeeds { (result.text is none) == has_erased_source(result, store) }
   claim if succeeds { names_what_was_cited(result, writing, store) }
   claim if succeeds and is_quoting { quotes_and_says(result, writing.text, store) }
   claim if succeeds and not is_quoting { says_only(result, writing.text) }
@@ -167,7 +153,7 @@ fn derive(store: Shelf, writing: Writing, is_quoting: Bool = false) -> Passage {
   sources = cited_sources(store, writing.citations)
   if sources.is_empty() { fail Refusal.no_sources }
 
-  var candidates = Set<CandidateId>(), quotations = List<Text>(), has_erased_source = false
+  var candidates = Set<CandidateId>(), quotations = List<Text>(), is_erased = false
   for at, source in sources {
     // The candidates so far are all those of the sources so far, and no others.
     invariant every earlier in sources[..at] {
@@ -181,25 +167,23 @@ fn derive(store: Shelf, writing: Writing, is_quoting: Bool = false) -> Passage {
       }
     }
 
-    invariant has_erased_source == any earlier in sources[..at] {
+    invariant is_erased == any earlier in sources[..at] {
       store.passage(earlier) is some(parent) and parent.text is none
     }
 
     invariant is_quoting or quotations.is_empty()
-    invariant if is_quoting and not has_erased_source {
-      are_own_words_of(quotations, sources[..at], store)
-    }
+    invariant if is_quoting and not is_erased { are_own_words_of(quotations, sources[..at], store) }
 
     parent = passage_at(store, source) else panic("a source was checked when it was cited")
     candidates.extend(parent.candidates)
     if parent.text is some(text) {
       if is_quoting { quotations.push(text.own_words) }
     } else {
-      has_erased_source = true
+      is_erased = true
     }
   }
 
-  text: Body? = if has_erased_source { none } else { Body { quotations, own_words: writing.text } }
+  text: Body? = if is_erased { none } else { Body { quotations, own_words: writing.text } }
   Passage { sources, candidates: candidates.keys(), text }
 }
 
@@ -207,13 +191,15 @@ fn derive(store: Shelf, writing: Writing, is_quoting: Bool = false) -> Passage {
 fn derive_entries(store: Shelf, writings: [Writing]) -> List<Passage> {
   claim if succeeds {
     every entry in result {
-      inherits(entry, store) and not entry.sources.is_empty() and entry.candidates.size == 1
+      carries_ids_of_sources(entry, store)
+        and not entry.sources.is_empty()
+        and entry.candidates.size == 1
     }
   }
 
   claim if succeeds {
     result.size == writings.size and every position, entry in result {
-      inherits_only(entry, store)
+      (entry.text is none) == has_erased_source(entry, store)
         and names_what_was_cited(entry, writings[position], store)
         and says_only(entry, writings[position].text)
     }
@@ -260,18 +246,17 @@ pub fn compose(store: Shelf, id: RecordId, draft: Draft, forgotten: Set<Candidat
   }
 
   claim if succeeds { takes_ids_from_sources(result, store) }
+
+  // Every passage but a letter has sources, and it lacks text just when one of them is erased.
   claim if succeeds {
-    every passage in result.passages { inherits(passage, store) }
+    every passage in result.passages {
+      passage.sources.is_empty() == (result.kind == :letter)
+        and (passage.text is none) == has_erased_source(passage, store)
+    }
   }
 
   claim if succeeds and draft is :letter(from, text) {
     result.passages == [Passage { sources: [], candidates: [from], text: Body { own_words: text } }]
-  }
-
-  claim if succeeds and draft is not :letter(_, _) | :copy_of(_) {
-    every passage in result.passages {
-      not passage.sources.is_empty() and inherits_only(passage, store)
-    }
   }
 
   // Any letter can be copied until it's erased or its marker comes, and nothing else can. The copy
