@@ -1,14 +1,24 @@
 // These tests run the real main on a simulated machine.
-import server/scenarios { CommandResult, run_command }
+import server/scenarios { CommandResult, run_command, write_file }
 
-fn with_tool(scene: fn()) {
-  scenarios.run(main, autostart: false, files: [("story", "devices a\nshow a\n")], scene)
-}
+// With the default seed, these are the ids that the first and the second applicant are given.
+const first_id = "458df629d8b843a8"
+const second_id = "d14224b2094538be"
+
+fn with_tool(scene: fn()) { scenarios.run(main, autostart: false, scene) }
 
 fn expect_output(script: Str, expected: Str, seed: Int? = none) {
   args = if seed is some(number) { "--seed {number}" } else { "" }
   with_tool(() => {
     expect run_command(args, input: script) == CommandResult { stdout: "{expected}\n" }
+  })
+}
+
+// `mistake` begins with the line's number, and `printed` is all that the script prints before it.
+fn expect_mistake(script: Str, mistake: Str, printed: Str = "") {
+  with_tool(() => {
+    expect run_command("", input: script)
+      == CommandResult { exit_code: 1, stdout: printed, stderr: "forget: {mistake}\n" }
   })
 }
 
@@ -108,33 +118,23 @@ table Slip        | line: Str                       | message: Str {
 test "a mistake stops the script, and names its line" with scenarios {
   slip = each(Slip.all)
   script = "devices a b c\napply a cv1 ada x\napply a cv2 bob x\n\ncrash c\n{slip.line}\nshow a\n"
-  with_tool(() => {
-    expect run_command("", input: script)
-      == CommandResult { exit_code: 1, stderr: "forget: line 6: {slip.message}\n" }
-  })
+  expect_mistake(script, "line 6: {slip.message}")
 }
 
 test "a script begins by registering each device once" with scenarios {
-  with_tool(() => {
-    expect run_command("", input: "settle").stderr
-      == "forget: line 1: a script begins with: devices DEVICE...\n"
-    expect run_command("", input: "devices a b a").stderr
-      == "forget: line 1: 'a' is registered twice\n"
-  })
+  expect_mistake("settle", "line 1: a script begins with: devices DEVICE...")
+  expect_mistake("devices a b a", "line 1: 'a' is registered twice")
 }
 
 test "a script can be a file, or empty" with scenarios {
   with_tool(() => {
+    write_file("story", "devices a\nshow a\n")
     expect run_command("story") == CommandResult { stdout: "a holds 0 records\n" }
     expect run_command("", input: "") == CommandResult {}
     expect run_command("missing.txt")
       == CommandResult { exit_code: 2, stderr: "forget: \"missing.txt\": no such file or folder\n" }
   })
 }
-
-// With the default seed, these are the ids that the first and the second applicant are given.
-const first_id = "458df629d8b843a8"
-const second_id = "d14224b2094538be"
 
 test "a report names what was erased, and who is outstanding" with scenarios {
   script = """
@@ -415,10 +415,10 @@ test "a second request isn't reported complete while its first marker is lost" w
 
 test "an id depends on the seed, and not on the candidate's name" with scenarios {
   name = each("ada", "bob")
-  input = "devices a\napply a cv {name} x\nforget a {name}\nreport a\n"
+  script = "devices a\napply a cv {name} x\nforget a {name}\nreport a\n"
   with_tool(() => {
-    expect run_command("", input: input).stdout.contains(first_id)
-    expect not run_command("--seed 2", input: input).stdout.contains(first_id)
+    expect run_command("", input: script).stdout.contains(first_id)
+    expect not run_command("--seed 2", input: script).stdout.contains(first_id)
   })
 }
 
@@ -448,8 +448,8 @@ test "Ada's story ends the same way under any seed's faults" with scenarios {
 
 test "the same seed gives the same run" with scenarios {
   with_tool(() => {
-    input = ada_story.utf8_lossy()
-    expect run_command("--seed 7", input: input) == run_command("--seed 7", input: input)
+    script = ada_story.utf8_lossy()
+    expect run_command("--seed 7", input: script) == run_command("--seed 7", input: script)
   })
 }
 
@@ -480,9 +480,9 @@ test "a script's faults reach the network, until it turns them off" with scenari
 }
 
 test "another seed gives other faults" with scenarios {
-  input = "devices a b\nfaults crash 50\n" + "run 100\n".repeat(10)
+  script = "devices a b\nfaults crash 50\n" + "run 100\n".repeat(10)
   with_tool(() => {
-    expect run_command("--seed 7", input: input) != run_command("--seed 8", input: input)
+    expect run_command("--seed 7", input: script) != run_command("--seed 8", input: script)
   })
 }
 
@@ -725,14 +725,14 @@ test "a wiped device passes on its request, even if another has it already" with
 }
 
 test "only a device that has been heard of can be retired" with scenarios {
-  with_tool(() => {
-    expect run_command("", input: "devices office ben\njoin ben dan\nretire office dan\n")
-      == CommandResult { exit_code: 1, stderr: "forget: line 3: office hasn't heard of dan\n" }
-  })
+  expect_mistake(
+    "devices office ben\njoin ben dan\nretire office dan\n",
+    "line 3: office hasn't heard of dan",
+  )
 }
 
 test "retiring twice is harmless, and a wiped device can't be written on" with scenarios {
-  input = """
+  script = """
     devices office ben
     retire office ben
     retire office ben
@@ -741,13 +741,11 @@ test "retiring twice is harmless, and a wiped device can't be written on" with s
     apply ben cv ada "I write compilers"
     """
 
-  with_tool(() => {
-    expect run_command("", input: input) == CommandResult {
-      exit_code: 1,
-      stdout: "office knows of 2 devices\n  office: in service\n  ben: wiped\n",
-      stderr: "forget: line 6: ben has been wiped for good\n",
-    }
-  })
+  expect_mistake(
+    script,
+    "line 6: ben has been wiped for good",
+    printed: "office knows of 2 devices\n  office: in service\n  ben: wiped\n",
+  )
 }
 
 test "a wiped device takes no orders, and its name stays used" with scenarios {
@@ -762,14 +760,10 @@ test "a wiped device takes no orders, and its name stays used" with scenarios {
     "retire b a",
     "roster b",
   )
-  with_tool(() => {
-    expect run_command("", input: start + order)
-      == CommandResult { exit_code: 1, stderr: "forget: line 6: b has been wiped for good\n" }
-    expect run_command("", input: "{start}crash b\n{order}").stderr
-      == "forget: line 7: b has crashed, and has been wiped for good\n"
-    expect run_command("", input: start + "join a b").stderr
-      == "forget: line 6: 'b' is registered twice\n"
-  })
+
+  expect_mistake(start + order, "line 6: b has been wiped for good")
+  expect_mistake("{start}crash b\n{order}", "line 7: b has crashed, and has been wiped for good")
+  expect_mistake(start + "join a b", "line 6: 'b' is registered twice")
 }
 
 test "two devices that retire each other are both wiped, queues and all" with scenarios {
@@ -936,7 +930,7 @@ test "a device that joins later gets a wiped device's records from any other" wi
 }
 
 test "a request survives if just an erased record left the lost laptop" with scenarios {
-  input = """
+  script = """
     devices office ben cleo
     offline office
     apply ben cv ada Secret
@@ -959,7 +953,7 @@ test "a request survives if just an erased record left the lost laptop" with sce
 
   // With this seed, the marker is lost and the erased letter gets through.
   with_tool(() => {
-    expect run_command("--seed 2", input: input).stdout.lines()[1..] == [
+    expect run_command("--seed 2", input: script).stdout.lines()[1..] == [
       `office holds 1 record`,
       `  letter cv: [erased]`,
       `office knows of 0 erasures`,
@@ -1160,7 +1154,7 @@ test "a reapplication is its candidate's own, and is erased with them" with scen
 
   expect_output(script, """
     office knows of 1 erasure
-      marker 458df629d8b843a8 (ada): complete, confirmed by every device
+      marker {first_id} (ada): complete, confirmed by every device
         erased letter cv
         erased letter cv2
         erased shortlist final#1
@@ -1196,7 +1190,7 @@ test "a new device can reapply with a wiped device's letter" with scenarios {
 
 test "only a letter can be used to reapply" with scenarios {
   verb = each("note", "reply", "shortlist")
-  input = """
+  script = """
     devices office
     apply office cv ada "I write compilers"
     {verb} office thought cv "Strong"
@@ -1204,14 +1198,11 @@ test "only a letter can be used to reapply" with scenarios {
     show office
     """
 
-  with_tool(() => {
-    expect run_command("", input: input)
-      == CommandResult { exit_code: 1, stderr: "forget: line 4: 'thought' isn't a letter\n" }
-  })
+  expect_mistake(script, "line 4: 'thought' isn't a letter")
 }
 
 test "a device can't reapply with a letter that hasn't reached it" with scenarios {
-  input = """
+  script = """
     devices office ben
     apply office cv ada "I write compilers"
     show ben
@@ -1219,17 +1210,11 @@ test "a device can't reapply with a letter that hasn't reached it" with scenario
     show ben
     """
 
-  with_tool(() => {
-    expect run_command("", input: input) == CommandResult {
-      exit_code: 1,
-      stdout: "ben holds 0 records\n",
-      stderr: "forget: line 4: ben doesn't have 'cv'\n",
-    }
-  })
+  expect_mistake(script, "line 4: ben doesn't have 'cv'", printed: "ben holds 0 records\n")
 }
 
 test "an erased letter can't be used to reapply" with scenarios {
-  input = """
+  script = """
     devices office
     apply office cv ada "I write compilers"
     forget office ada
@@ -1238,12 +1223,7 @@ test "an erased letter can't be used to reapply" with scenarios {
     show office
     """
 
-  with_tool(() => {
-    expect run_command("", input: input) == CommandResult {
-      exit_code: 1,
-      stderr: "forget: line 5: 'cv' has been erased, so there are no words to use\n",
-    }
-  })
+  expect_mistake(script, "line 5: 'cv' has been erased, so there are no words to use")
 }
 
 test "a copy that's made before the marker arrives is erased with its letter" with scenarios {
@@ -1265,7 +1245,7 @@ test "a copy that's made before the marker arrives is erased with its letter" wi
 
   expect_output(script, """
     office knows of 1 erasure
-      marker 458df629d8b843a8 (ada): complete, confirmed by every device
+      marker {first_id} (ada): complete, confirmed by every device
         erased letter cv
         erased letter cv2
         erased letter cv3
@@ -1279,7 +1259,7 @@ test "a copy that's made before the marker arrives is erased with its letter" wi
 }
 
 test "a letter can't be used to reapply between the marker and the sweep" with scenarios {
-  input = """
+  script = """
     devices office ben
     apply office cv ada "I write compilers"
     settle
@@ -1288,12 +1268,7 @@ test "a letter can't be used to reapply between the marker and the sweep" with s
     show office
     """
 
-  with_tool(() => {
-    expect run_command("", input: input) == CommandResult {
-      exit_code: 1,
-      stderr: "forget: line 5: 'cv' has been erased, so there are no words to use\n",
-    }
-  })
+  expect_mistake(script, "line 5: 'cv' has been erased, so there are no words to use")
 }
 
 test "a marker stops only its own letters from being used, on a device that has it" with scenarios {
@@ -1498,7 +1473,7 @@ test "a mistake stops a script in a file, and what it printed before stands" wit
     """
 
   with_tool(() => {
-    scenarios.write_file("story.txt", script)
+    write_file("story.txt", script)
     expect run_command("story.txt") == CommandResult {
       exit_code: 1,
       stdout: "office knows of 1 device\n  office: in service\n",
