@@ -68,16 +68,10 @@ test "a packet that's sent again is remembered once" {
   for _ in 0..2 { expect cluster.send(0, 1) == [0] }
 }
 
-// Delivers just the packets with markers, as if all the others were lost.
-fn Cluster.send_markers(edit self, from: DeviceId, to: DeviceId) {
+// Delivers just the packets whose messages get through, as if all the others were lost.
+fn Cluster.send_only(edit self, from: DeviceId, to: DeviceId, gets_through: fn(Message) -> Bool) {
   for id in @send(from, to) {
-    if @packets.key_at(id).message is :marker(_) { _ = @deliver(id) }
-  }
-}
-
-fn Cluster.send_rosters(edit self, from: DeviceId, to: DeviceId) {
-  for id in @send(from, to) {
-    if @packets.key_at(id).message == :roster { _ = @deliver(id) }
+    if gets_through(@packets.key_at(id).message) { _ = @deliver(id) }
   }
 }
 
@@ -90,7 +84,7 @@ test "a confirmation brings news of the devices that were set up before it" {
     cluster.sync([device])
   }
 
-  cluster.send_markers(1, 0)
+  cluster.send_only(1, 0, message => message is :marker(_))
   expect cluster.status(0, ada) == :waiting_for([2])
 }
 
@@ -118,7 +112,7 @@ test "a closed erasure only opens again for a device that a retired one set up" 
   expect cluster.status(0, ada) == :closed([2])
 
   for (newcomer, status) in [(3, Status.closed([2])), (4, Status.waiting_for([2, 4]))] {
-    cluster.send_rosters(newcomer, 0)
+    cluster.send_only(newcomer, 0, message => message == :roster)
     expect cluster.nodes[0].roster.knows(newcomer) and cluster.status(0, ada) == status
   }
 }
@@ -146,8 +140,8 @@ test "a wiped device's request reaches a later device, even if its sponsor only 
   letter = cluster.write(0, :letter(ada, "Dear firm"))
   cluster.forget(1, ada)
   cluster.retire(0, 1)
-  cluster.send_rosters(0, 1)
-  cluster.send_rosters(1, 0)
+  cluster.send_only(0, 1, message => message == :roster)
+  cluster.send_only(1, 0, message => message == :roster)
   expect cluster.nodes[0].roster.standing_of(1) == :wiped and cluster.nodes[0].forgotten.is_empty()
 
   cluster.join(0)
