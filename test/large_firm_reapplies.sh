@@ -2,6 +2,7 @@
 # Has each of a large firm's 5,000 candidates reapply twice, through the built program, $PROGRAM.
 # Every tenth asks to be forgotten in between, and the second copy is made on an offline laptop.
 set -eu
+. "$(dirname "$0")/helpers.sh"
 
 awk -v count="${CANDIDATES:-5000}" 'BEGIN {
   print "devices d0 d1 d2 d3 d4 d5 d6 d7"
@@ -21,11 +22,6 @@ awk -v count="${CANDIDATES:-5000}" 'BEGIN {
 }' > story
 
 "$PROGRAM" story > out
-
-expect_lines() {
-  found=$(grep -c -- "$2" out || true)
-  [ "$found" = "$1" ] || { echo "expected $1 lines with '$2', but found $found"; exit 1; }
-}
 
 forgotten=$((${CANDIDATES:-5000} / 10))
 expect_lines "$forgotten" ': complete, '

@@ -2,6 +2,7 @@
 # Replaces a laptop 50 times in a firm of three that has 500 complete erasures, through the built
 # program, $PROGRAM.
 set -eu
+. "$(dirname "$0")/helpers.sh"
 
 awk 'BEGIN {
   print "devices d0 d1 d2"
@@ -12,11 +13,6 @@ awk 'BEGIN {
 
 # It takes about a second. The rest is room for a slow machine.
 (ulimit -t 15; "$PROGRAM" story > out) || { echo "it failed, or took over 15 seconds"; exit 1; }
-
-expect_lines() {
-  found=$(grep -c -- "$2" out || true)
-  [ "$found" = "$1" ] || { echo "expected $1 lines with '$2', but found $found"; exit 1; }
-}
 
 expect_lines 500 ': complete, '
 expect_lines 50 ': wiped$'

@@ -3,6 +3,7 @@
 # 5,000 candidates, and every tenth asks to be forgotten. One by one, each laptop is lost and
 # retired, and a new one is set up from one that's behind. In the end the lost ones turn up.
 set -eu
+. "$(dirname "$0")/helpers.sh"
 
 awk -v count="${CANDIDATES:-5000}" 'BEGIN {
   print "devices d0 d1 d2 d3 d4 d5 d6 d7"
@@ -27,11 +28,6 @@ awk -v count="${CANDIDATES:-5000}" 'BEGIN {
 }' > story
 
 "$PROGRAM" story > out
-
-expect_lines() {
-  found=$(grep -c -- "$2" out || true)
-  [ "$found" = "$1" ] || { echo "expected $1 lines with '$2', but found $found"; exit 1; }
-}
 
 forgotten=$((${CANDIDATES:-5000} / 10))
 expect_lines "$forgotten" ': closed, but not confirmed by d0 (retired)'

@@ -3,6 +3,7 @@
 # letter, a reply and a note each, all on one shortlist. Every tenth asks to be forgotten while a
 # laptop is offline.
 set -eu
+. "$(dirname "$0")/helpers.sh"
 
 awk -v count="${CANDIDATES:-5000}" 'BEGIN {
   print "devices d0 d1 d2 d3 d4 d5 d6 d7"
@@ -28,11 +29,6 @@ awk -v count="${CANDIDATES:-5000}" 'BEGIN {
 }' > story
 
 "$PROGRAM" story > out
-
-expect_lines() {
-  found=$(grep -c -- "$2" out || true)
-  [ "$found" = "$1" ] || { echo "expected $1 lines with '$2', but found $found"; exit 1; }
-}
 
 forgotten=$((${CANDIDATES:-5000} / 10))
 expect_lines "$forgotten" ': incomplete, waiting for d7$'

@@ -2,6 +2,7 @@
 # Takes requests one at a time, through the built program, $PROGRAM. There are 8 devices and 40,000
 # candidates with a letter each, and 5,000 of them ask, with a `settle` after each.
 set -eu
+. "$(dirname "$0")/helpers.sh"
 
 awk 'BEGIN {
   print "devices d0 d1 d2 d3 d4 d5 d6 d7"
@@ -16,11 +17,6 @@ awk 'BEGIN {
 
 # It takes a few seconds. The rest is room for a slow machine.
 (ulimit -t 40; "$PROGRAM" story > out) || { echo "it failed, or took over 40 seconds"; exit 1; }
-
-expect_lines() {
-  found=$(grep -c -- "$2" out || true)
-  [ "$found" = "$1" ] || { echo "expected $1 lines with '$2', but found $found"; exit 1; }
-}
 
 expect_lines 5000 ': complete, '
 expect_lines 5000 '\[erased\]$'
