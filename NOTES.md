@@ -1,4 +1,5 @@
 # Notes
+README.md explains the terms, and has the rules that a new user needs.
 
 ## Rules that must always hold
 1. An erasure is reported complete only when every device has confirmed it or been wiped, even one
@@ -25,14 +26,15 @@
 
 ## Other rules
 ### Candidates and their ids
-- A candidate is given a random id on applying, and quotes it in each letter and in the request to
-  be forgotten. They keep that id, however often they apply, until they ask. A request covers every
-  id that they've had, with a marker for each, and any device can take it.
+- A candidate keeps one id, however often they apply, until they ask to be forgotten. They quote it
+  in each letter. A request covers every id that they've had, with a marker for each, and any device
+  can take it.
 - In a script, the same person is whoever has exactly the same name. So `Ada` and `ada` need a
   request each, and two people who are both `ada` are erased together.
 - A `letter` after the request, with no fresh application, is under the old id, and is erased.
 - What `reapply` files is derived from the same candidate as its letter, though it names no source.
   It's never a fresh application, so it doesn't change the id that a later `letter` goes under.
+  Unless a request covers its letter, it leaves the devices just as `apply` would.
 
 ### Writing
 - A device can only cite records that have reached it. Records are never edited.
@@ -57,12 +59,15 @@
 ### What's sent to whom
 - Markers, confirmations and news of devices are passed on by anyone, even to retired devices. Any
   packet brings all that its sender knew of devices, so a retired device can hear from any.
+- Once a device has stopped sending a marker to another, only a new confirmation makes it start
+  again. A crash doesn't, and nor does hearing of a join or a retirement.
 - A record travels only from its author, until that's retired, and then from any device that has it
   and has heard. Such a device queues it for each device in service, even one that may have it
   already, but not for the one that it has just come from.
-- A new device starts with nothing queued but a copy of what its sponsor still has queued of retired
-  devices' records. Its sponsor queues no old record for it. Every other device, on hearing of it,
-  queues all its own records and those of retired devices, since it can't tell which it was given.
+- A new device starts with its sponsor's records, in the same order, and with nothing queued but a
+  copy of what its sponsor still has queued of retired devices' records. Its sponsor queues no old
+  record for it. Every other device, on hearing of it, queues all its own records and those of
+  retired devices, since it can't tell which it was given.
 - A new device is sent only the markers that its sponsor hadn't acknowledged. Its confirmations
   aren't sent round where the others can work them out from its sponsor's.
 - A wiped device passes on what it knows to each device that isn't wiped, even one that joins

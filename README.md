@@ -1,14 +1,17 @@
 # forget
 
-Recruiters' laptops share letters, quoted replies, notes and shortlists. When a candidate asks to be
-forgotten, a marker with only opaque ids spreads between them. Each device erases everything derived
-from that candidate, including its queued messages and notes written offline afterward, and then
-confirms. This command plays a script on simulated devices, over a network that delays, loses and
-replays packets while devices crash, and reports what was erased and who is outstanding.
-Laptops can join, and one that's lost or handed in can be retired. It's meant for a firm with up to
-20 laptops in service (see [What it costs](#what-it-costs)).
+A recruiting firm keeps candidates' letters on its recruiters' laptops, with the replies, notes
+and shortlists that are made from them. When a candidate asks to be forgotten, all of that has to go
+from every laptop, even one that's offline, and the firm has to know when it has gone.
 
-Build it with `stet build`, and then try `tmp/main stories/ada.txt --seed 7`, or:
+This program has the rules that each laptop follows to do that, and a simulator to try them in. It
+calls a laptop a *device*. You give it a script, and it plays that on simulated devices, over a
+network that can delay, lose and replay packets while devices crash. It reports what was erased, and
+which devices have yet to confirm. It's meant for a firm with up to 20 devices in service.
+
+## Try it
+Build the program with `stet build`. In this script, Ada asks to be forgotten while Ben is offline,
+and he writes a note on her letter before he hears.
 
     tmp/main <<'END'
     devices office ben
@@ -34,9 +37,29 @@ That prints:
         erased letter cv
         erased note late
 
-The names, such as `ada` and `cv`, belong to the script. No device or packet holds them. The same
-script and seed always give the same run. The exit code is 1 for a mistake in the script, 2 for a
-wrong option or a file that can't be read, and 101 if the output can't be written.
+For a longer story with faults, run `tmp/main stories/ada.txt --seed 7`. The same script and seed
+always give the same run, and nothing is saved between runs. The exit code is 1 for a mistake in the
+script, 2 for a wrong option or a file that can't be read, and 101 if the output can't be written.
+
+## How an erasure works
+A *record* is a letter, a reply, a note or a shortlist, and each device keeps a copy of every one.
+What's erased or kept is a *passage*, which is one entry of a shortlist or the whole of any other
+record. A passage is *derived from* a candidate if it's their letter, or if the sources that it
+cites lead back to one in any number of steps. Devices never search the text for names, so a note on
+Bob's letter that says "Ada is better" isn't erased with Ada.
+
+Devices know a candidate only by a random id. Names such as `ada` and `cv` belong to the script, and
+no device or packet holds them. Someone who applies again after asking to be forgotten gets a new
+id, which the old erasure doesn't touch.
+
+A request spreads between the devices as a *marker*, which holds the candidate's id. A device that
+gets one *sweeps* its disk: it erases the text that's derived from that candidate, first in its
+stored records and then in those that it has queued to send. Only then does it *confirm*. An erasure
+is *complete* when every device has confirmed it.
+
+An erased passage leaves an *empty slot*, which keeps its place and its ids but has no text, and is
+shown as `[erased]`. Empty slots travel like any record, and one can stand for a request whose
+marker was lost.
 
 ## Scripts
 There's one command on each line. Words are quoted as in a shell, and `#` begins a comment. SOURCES
@@ -64,137 +87,116 @@ is a list of records with commas between, in which `final#2` is the second entry
 | `settle` | Lets time pass with no new faults, until the devices have done all that they can. |
 | `replay` | Delivers every packet that was ever sent again, in a random order. |
 
-`reapply` needs a letter that has reached the device, and isn't erased there. It counts as erased as
-soon as the device has its marker, swept yet or not. Any request that erases the letter erases the
-copy too, even one that was made before and whose marker hadn't reached the device. So after asking
-to be forgotten, a candidate can only start clean with `apply`.
+`reapply` needs a letter that has reached the device, and isn't erased there. The letter counts as
+erased as soon as the device has its marker, even before the sweep. Any request that erases the
+letter erases the copy too, even an earlier one whose marker hadn't reached the device. So after
+asking to be forgotten, a candidate can only start clean with `apply`.
 
+## Adding and retiring devices
 At first only DEVICE and any NEW know of a `join` or a `retire`, and the news travels as markers do.
-A retired device works as before until it hears. Then it's wiped, which counts as confirming every
-erasure, and it does nothing more but pass on what it knows. It isn't told of later requests. The
-others pass on the records of its that they have. A report that's waiting only for retired devices
-says `closed, but not confirmed by ben (retired)`. That can still become complete, or incomplete
-again if a device that ben set up turns up.
+The device that sets up a new one is its *sponsor*. The new device counts as having confirmed each
+erasure whose marker its sponsor had.
 
-## Before you retire a laptop
-- **A retired laptop's own `retire` and `join` count until it hears.** Whoever has a lost laptop can
+Retire a device that's lost or handed in. Those that have heard send it no more records, and pass on
+the records of its that they have. It works as before until it hears, and then it's *wiped*: it
+drops all its records, which counts as confirming every erasure. After that it only passes on what
+it knows, and it isn't told of later requests.
+
+A report that's waiting only for retired devices says `closed, but not confirmed by ben (retired)`.
+Those may still hold the text, and so may any device that they set up. A closed erasure can still
+become complete, or incomplete again if a device that Ben set up turns up.
+
+There are three things to know before you retire a device.
+- **A retired device's own `retire` and `join` count until it hears.** Whoever has a lost device can
   retire all the others, which wipes them. Or they can set up a new one, which is in service and
   gets new letters.
-- **Retiring can lose letters.** A wipe doesn't wait for the laptop's queues to empty, and nothing
+- **Retiring can lose letters.** A wipe doesn't wait for the device's queues to empty, and nothing
   warns you. A record whose every copy is wiped is gone for good. So if you can, `settle` with the
-  laptop and the others online before you retire it.
-- **A request can be lost with a laptop.** If neither its marker nor an empty slot that stands for
+  device and the others online before you retire it.
+- **A request can be lost with a device.** If neither its marker nor an empty slot that stands for
   it gets out, the others keep the letters, and no report says that anything is missing. If the
   person has had several ids, that goes for each, so a report can show an earlier erasure of theirs
   as complete or closed while a newer letter can still be read. Take such a request again, on
-  another laptop.
+  another device.
 
-## How it works
-Each passage names its sources, and carries the ids of all the candidates behind them, so a device
-can judge a late one without having seen those sources (src/drafts.stet). A device saves a marker,
-scrubs its store, scrubs its queues and only then confirms, and it passes on the markers and
-confirmations that it hears (src/node.stet). An index finds the passages to scrub (src/index.stet).
-Every packet carries its sender's roster (src/roster.stet), so a confirmation never arrives before
-news of the devices that were set up before it. Any that were set up afterward started clean
-(src/origins.stet), and with all that their sponsors knew, so old markers aren't sent again
-(src/news.stet). src/cluster.stet joins the devices, and has the claims about them all, and
-src/lineage.stet says what they mean by "derived". src/simulator.stet chooses the faults.
+## What's proved
+These promises are proved for any number of devices, and any order of delays, losses, replays,
+crashes, joins and retirements. They assume that devices are honest, and that a crash never tears a
+write. In each of them, "the candidate" means one id.
 
-## What's proved, and what's only tested
-These are proved for any number of devices, and any order of delays, losses, replays, crashes,
-joins and retirements. They assume that devices are honest, and that a crash never tears a write.
+1. **A complete erasure has left nothing to read.** An erasure is complete only if every device,
+   even one that the reporter hasn't heard of, has confirmed it or been wiped. No device then holds
+   text that's derived from the candidate, stored or queued, and none ever does again. A packet that
+   was sent earlier may still have some, which is erased when it arrives.
+2. **Late work brings nothing back.** Once a device has the marker, it stores, queues and sends no
+   more text that's derived from the candidate, and gives none to a device that it sets up. It can't
+   `reapply` with their letters.
+3. **Nobody else loses anything.** Every copy of a passage keeps its place, and keeps its text
+   unless it's derived from someone who asked. Only a wipe takes a record out of a device's store,
+   and only a retired device is wiped.
+4. **A marker holds only ids,** which are the candidate's and those of the devices that confirmed.
+5. **A report says just what its device knows.** Under a marker, it lists just that device's erased
+   passages that are derived from the candidate. It waits for just the devices on its roster that it
+   doesn't know to have confirmed or been wiped.
+6. **The devices don't stop with work undone.** If `settle` ends and every device can be reached,
+   each that isn't wiped knows that every erasure is complete, and has every record whose author
+   isn't wiped. If just the devices that a roster shows in service can be reached, those still have
+   the same markers and a copy of the same records, and none is waiting for another.
 
-A passage is a letter, a reply, a note or one entry of a shortlist. It's "derived from a candidate"
-if it's a letter that was filed under their id, or its sources lead back to one in any number of
-steps. Words about them in any other passage don't count, and aren't erased. An erasure is of one
-id, so someone who applies again after asking has a new id, which needs an erasure of its own.
+Smaller rules are proved too, such as what a reply quotes and which requests an empty slot stands
+for. `stet prove --list-claims` lists them all.
 
-Erasing:
-- An erasure is complete only if every device, even one that the reporter hasn't heard of, has
-  itself confirmed it or been wiped. Once it's complete on a device, it stays so there.
-- A device that has confirmed holds no text derived from the candidate, stored or queued, and never
-  does again. A packet that was sent earlier may still have some, which is scrubbed on arrival.
-- A device that has the marker stores, queues and sends no more text derived from the candidate. A
-  device that it sets up gets each of its records, with none of that text, and counts as confirmed.
-- Every copy of a passage keeps its place. It keeps its text too, unless it's derived from someone
-  who asked. Text that's erased from a stored or queued copy doesn't return to it.
-- No device has a marker for someone who didn't ask. A marker holds only a candidate's id and
-  devices' ids.
-- A report waits for just the devices on its roster that it doesn't know to have confirmed or been
-  wiped. It says "closed" just when some are left, and all of them are retired. They may still hold
-  the text, and so may any device that they set up.
-- Under a marker, a report lists just that device's erased passages that are derived from that id.
-
-Writing:
-- A passage names as its sources all that was cited for it, and nothing else. Citing a whole
-  shortlist leaves out the entries that are already erased on that device, unless they all are.
-- Every copy of a passage carries the ids of just those candidates that it's derived from. A
-  shortlist entry has one.
-- A reply quotes the words that were written for each of its sources, and nothing else.
-- A device can `reapply` with any letter that it can still read and has no marker for, and with
-  nothing else. The copy has the letter's words and no sources, and belongs to the same candidate.
-  It's never filed as already erased.
-- Writing a record, by `reapply` or otherwise, changes none that was already stored or queued.
-
-Sharing and retiring:
-- Only a wipe takes a record out of a store, and only a device that another has retired is wiped.
-  It never holds a record again, stored or queued.
-- A device queues and sends no records to one that it knows is retired.
-- An empty slot that's sent stands for each request that its sender has heard of against an id that
-  it draws on, and for no other. A device that it reaches, unless that's wiped, keeps those requests
-  for good, and has a marker for each once it knows of any retirement.
-- If `settle` ends and every device can be reached, each that isn't wiped knows that every erasure
-  is complete. It has every record, except that those written on a wiped device may be lost.
-- If `settle` ends, a wiped device has passed on its requests, confirmations and news of devices to
-  each unwiped one that has heard of it, if both can be reached.
-- If `settle` ends and the devices that a roster shows in service can all be reached, those have the
-  same markers and a copy of the same records, and none is waiting for another.
-- Once a device has stopped sending a marker to another, only a new confirmation makes it start
-  again. A crash doesn't, and nor does hearing of a join or a retirement.
-- Apart from acknowledgments, a device sends only news of devices to one that it knows is wiped.
-
+## What's only tested
 The proofs begin once the script's names have been turned into ids, and end before anything is
-printed. They don't show that anything makes progress. These are only tested:
-- that `settle` ends, that devices do send and sweep, and that a fair draft is accepted. Random
-  faulty histories are compared with a model that follows sources back to the letters.
-- that the devices in service end up with the same text in their copies, that a new device has its
-  records in its sponsor's order, that news of a retirement reaches the retired device, and that a
-  closed erasure stays closed when a device that has confirmed it sets up another
-- that the command gives each person the right id, and a fresh application a new one (64 random
-  bits), so that the old erasure doesn't touch it. Random scripts are compared with a model that
-  knows people only by name.
-- that `reapply` leaves the devices just as `apply` would, unless a request covers its letter
-- that a report doesn't call all of a person's erasures complete while an earlier id of theirs is
-  still to be erased
-- that an id, a marker and a device after an erasure are the same whatever the person's name and
-  words were
-- that the simulator really delays, reorders, loses and replays packets, and that its crashes lose
-  what's in memory
-- what it costs: that a request takes no longer in a large store, and that replacing a laptop sends
-  no marker that the others have already acknowledged
-- reading scripts, and their mistakes, and the lines that `report`, `roster` and `show` print
+printed. They don't show that anything makes progress. So these things are only tested:
 
-It isn't proved that the program never panics. Lookups are checked at run time, and so are the rules
+- `settle` does end, devices do send and sweep, and a fair reply, note or shortlist is accepted.
+  News of a retirement reaches the retired device, and the devices in service end up with the same
+  text. Random faulty histories are compared with a model that follows sources back to the letters.
+- Each person gets the right id, and a fresh application gets a new one, of 64 random bits. A report
+  doesn't call all of a person's erasures complete while an earlier id of theirs is still to be
+  erased. Random scripts are compared with a model that knows people only by name.
+- An id, a marker and a device after an erasure are the same whatever the person's name and words
+  were.
+- Scripts are read and answers are printed as this page says, the simulator's faults really happen,
+  and a request takes no longer in a large store.
+
+It isn't proved that the program never panics. Lookups are checked as it runs, and so are the rules
 that a device never reuses a record's id, that a wiped one doesn't write or set up another, and that
 a letter to be copied has one passage and one id. A check that fails stops the program.
 
 ## What it costs
-The program is meant for up to 20 laptops in service. It refuses no firm for its size, but each
-laptop tells every other, and the simulator keeps every packet so that it can replay it. So time and
+The program is meant for up to 20 devices in service. It refuses no firm for its size, but each
+device tells every other, and the simulator keeps every packet so that it can replay it. So time and
 memory grow faster than the square of their number. These were measured on one machine, with
 one-word letters and no faults:
 
-| | 20 laptops | 60 laptops |
+| | 20 devices | 60 devices |
 |-|-|-|
 | Filing 5,000 letters | 0.3 s, 110 MB | 0.7 s, 330 MB |
 | The same, and then retiring their author | 4 s, 1.1 GB | 37 s, 10.6 GB |
 | Filing 500 letters, and taking 500 requests | 2 s, 240 MB | 30 s, 3.4 GB |
 
-A request costs the same however many other records there are. With 8 laptops and 40,000 letters,
+A request costs the same however many other records there are. With 8 devices and 40,000 letters,
 5,000 requests take about 3 s and 470 MB, whether they're settled together or one at a time.
 
-Wiped laptops don't count toward the 20, though each still takes some memory and time. With 500 old
-erasures, replacing a laptop 50 times takes 0.5 s and 100 MB in a firm of three, and 6 s and 670 MB
+Wiped devices don't count toward the 20, though each still takes some memory and time. With 500 old
+erasures, replacing a device 50 times takes 0.5 s and 100 MB in a firm of three, and 6 s and 670 MB
 in a firm of 20. Doing it 200 times in the firm of three takes 7 s and 1.2 GB.
 
-Nothing is saved between runs. NOTES.md has the open question and the smaller rules.
+## Finding your way in the code
+`stet prove` proves the claims, and `stet test --scripts` runs the tests. NOTES.md has the rules
+that must always hold, and the smaller ones that this page leaves out.
+
+| In src/ | What's there |
+|-|-|
+| records, drafts, shelf, index | Records, how they're written, and how a device keeps and finds them |
+| messages, roster | What devices send, and what each has heard of the others |
+| node, node/ | The rules that one device follows, with a file for each of its jobs |
+| cluster, cluster/ | All the devices and packets together, and the claims about them |
+| lineage, origins, news | Proofs about what's derived from whom, who set up whom, and who knows what |
+| simulator | Time and faults |
+| main, script, runner, names, views | The command, which reads a script, plays it and prints |
+| scenes/ | Tests that play whole scripts, by subject |
+
+The scripts in test/ try the built program, mostly on large firms.
