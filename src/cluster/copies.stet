@@ -87,8 +87,6 @@ proof fn change_keeps_copies_true(
 
   claim holds_true_copies(after, history, requests)
   claim adds_nothing_derived(before, after, history)
-
-  queues_follow_the_store(after, history, requests)
 }
 
 // Whether the device has stored the record, or has no more use for it.
